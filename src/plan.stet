@@ -1,0 +1,57 @@
+// A loading plan, as the planner writes it in JSON.
+import json { Json }
+
+// A height above the floor.
+pub type Millimeters = Int where it >= 0, "can't be negative"
+pub type Grams = Int where it >= 0, "can't be negative"
+
+// The heights between which a picker can safely lift something heavy.
+pub data Band { waist_mm: Millimeters, shoulder_mm: Millimeters }
+  where waist_mm < shoulder_mm, "the waist must be lower than the shoulder"
+
+// `shelf` counts from 1 along the cart's `shelves_mm`. Parts are picked in rising order of `pick`.
+pub data Part { name: Text, grams: Grams, shelf: Int, pick: Int }
+
+pub data Cart { name: Text, shelves_mm: List<Millimeters>, parts: List<Part> }
+
+pub data Plan { band: Band, carts: List<Cart> }
+
+pub Plan is Json
+
+// Why a plan was refused, and where.
+pub data Invalid { message: Text }
+
+pub spec fn Cart.has_a_shelf_for_every_part(self) -> Bool {
+  every part in @parts { 1 <= part.shelf <= @shelves_mm.size }
+}
+
+// Unknown fields are refused, since a misspelled or made-up one would otherwise be ignored.
+pub fn parse(source: [u8]) -> Plan {
+  claim if succeeds {
+    every cart in result.carts { cart.has_a_shelf_for_every_part() }
+  }
+
+  plan = json.decode_strict<Plan>(source) catch e { fail Invalid { message: describe(e, source) } }
+  for cart in plan.carts { check_shelves(cart) }
+  plan
+}
+
+fn check_shelves(cart: Cart) {
+  claim succeeds == cart.has_a_shelf_for_every_part()
+
+  shelves = cart.shelves_mm.size
+  stray = cart.parts.first_where(part => not 1 <= part.shelf <= shelves) else return
+  fail Invalid {
+    message: "{stray.name} is on shelf {stray.shelf}, "
+      + "but cart {cart.name} has {shelves.with_noun("shelf", "shelves")}",
+  }
+}
+
+fn describe(problem: json.Error, source: [u8]) -> Text {
+  // A few of the library's reasons give the line themselves.
+  if "{problem.reason}".starts_with("line ") { return "{problem}" }
+
+  offset = problem.offset else return "{problem}"
+  line = source.first_items(offset).count(byte => byte == '\n') + 1
+  "line {line}: {problem}"
+}

@@ -1,0 +1,45 @@
+import tasks
+
+const sample: Str = embed "../test/plans/one-hub.json"
+
+// Returns why the sample is refused once `from` is changed to `to`.
+fn refusal(from: Str, to: Str) -> Text {
+  _ = parse(sample.replace(from, to)) catch e { return e.message }
+  "accepted"
+}
+
+test "a plan is read as it's written" {
+  hub = Part { name: "Hub", grams: 6000, shelf: 1, pick: 1 }
+  expect parse(sample) == Plan {
+    band: Band { waist_mm: 900, shoulder_mm: 1400 },
+    carts: [Cart { name: "A", shelves_mm: [300, 1000], parts: [hub] }],
+  }
+}
+
+test "a part on a shelf that the cart doesn't have is refused" {
+  shelf = each(-1, 0, 3)
+  expect refusal(`"shelf": 1`, "\"shelf\": {shelf}")
+    == "Hub is on shelf {shelf}, but cart A has 2 shelves"
+}
+
+test "a mistake is refused with its place" {
+  expect refusal("6000", "-1") == `line 3: "carts[0].parts[0].grams": can't be negative`
+  expect refusal("6000", "5000.5") == `line 3: "carts[0].parts[0].grams": must be a whole number`
+  expect refusal("300", "-300") == `line 2: "carts[0].shelves_mm[0]": can't be negative`
+  expect refusal("1400", "900") == `line 1: "band": the waist must be lower than the shoulder`
+  expect refusal(`"grams": 6000, `, "") == `line 3: "carts[0].parts[0].grams": is needed`
+  expect refusal(`"pick"`, `"grams"`) == `line 3: "carts[0].parts[0].grams": appears twice`
+  expect refusal(`"pick"`, `"count"`)
+    == `"carts[0].parts[0]": line 3: the name at column 57 isn't allowed here`
+  expect refusal("]}]}", "") == "line 4: must be JSON, but ends too soon"
+}
+
+test "a damaged plan is read or refused, without a panic or a hang" (position: u16, byte: u8?) {
+  var source = copy sample.bytes
+  at = Int(position) % source.size
+  if byte is some(new_byte) { source[at] = new_byte } else { source.truncate(at) }
+  _ = tasks.isolated(
+    limits: tasks.Limits { cpu: :total(1s), memory: 1 << 28 },
+    () => parse(source).carts.size catch Invalid(_) { 0 },
+  )
+}
