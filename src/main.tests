@@ -9,10 +9,31 @@ fn with_tool(scene: fn()) {
   scenarios.run(main, autostart: false, files: files, scene)
 }
 
-test "a plan comes from a file or from standard input" with scenarios {
+test "a flagged part is listed, and the exit code is 1" with scenarios {
+  listing = """
+    Cart A
+      Shelf 1 (300 mm, below the waist): 1 part
+        FLAGGED pick 1: Hub, 6,000 g. Move to shelf 2.
+      Shelf 2 (1000 mm, waist to shoulder): 0 parts
+    1 part over 5,000 g outside the waist-to-shoulder band.
+
+    """
   with_tool(() => {
-    expect run_command("safe.json") == CommandResult {}
-    expect run_command("-", input: safe_plan) == CommandResult {}
+    expect run_command("unsafe.json") == CommandResult { exit_code: 1, stdout: listing }
+  })
+}
+
+test "a safe plan exits with 0, from a file or from standard input" with scenarios {
+  listing = """
+    Cart A
+      Shelf 1 (300 mm, below the waist): 0 parts
+      Shelf 2 (1000 mm, waist to shoulder): 1 part
+    No part over 5,000 g outside the waist-to-shoulder band.
+
+    """
+  with_tool(() => {
+    expect run_command("safe.json") == CommandResult { stdout: listing }
+    expect run_command("-", input: safe_plan) == CommandResult { stdout: listing }
   })
 }
 

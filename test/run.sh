@@ -23,7 +23,8 @@ cat > plan.json <<'END'
  "carts": [{"name": "A", "shelves_mm": [300, 1000],
    "parts": [{"name": "Hub", "grams": 6000, "shelf": 1, "pick": 1}]}]}
 END
-expect_exit 0 "$PROGRAM" plan.json
+expect_exit 1 "$PROGRAM" plan.json
+expect_text out 'FLAGGED pick 1: Hub, 6,000 g'
 
 expect_exit 2 "$PROGRAM" missing
 expect_text err 'no such file or folder'
