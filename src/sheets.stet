@@ -1,9 +1,10 @@
 // What each shelf's sheet shows. The picture and the printed list both come from this.
 import ./plan { Band, Cart, Millimeters, Part }
+import ./ramp { PickOrder, Step }
 import ./reach { Zone, must_flag }
 
 // One part as it's drawn.
-pub data Tile { part: Part, is_flagged: Bool }
+pub data Tile { part: Part, step: Step, is_flagged: Bool }
 
 // `shelf` counts from 1, and `tiles` are in pick order.
 pub data Sheet { shelf: Int, height: Millimeters, zone: Zone, tiles: List<Tile> }
@@ -44,17 +45,54 @@ pub fn for_cart(cart: Cart, band: Band) -> List<Sheet> {
     }
   }
 
-  List.filled_by(cart.shelves_mm.size, at => for_shelf(cart, band, at + 1))
+  // A later pick is never earlier on the ramp, even from one shelf to another.
+  claim every sheet in result {
+    every other_sheet in result {
+      every tile in sheet.tiles {
+        every other in other_sheet.tiles {
+          if tile.part.pick <= other.part.pick { tile.step <= other.step }
+        }
+      }
+    }
+  }
+
+  order = pick_order(cart)
+  prove every a in order.picks {
+    every b in order.picks {
+      if a <= b { order.step(a) <= order.step(b) }
+    }
+  }
+
+  List.filled_by(cart.shelves_mm.size, at => for_shelf(cart, band, order, at + 1))
 }
 
-fn for_shelf(cart: Cart, band: Band, shelf: Int) -> Sheet {
+pub fn pick_order(cart: Cart) -> PickOrder {
+  claim every part in cart.parts { result.picks.has(part.pick) }
+
+  PickOrder.of(cart.parts.map(part => part.pick))
+}
+
+fn for_shelf(cart: Cart, band: Band, order: PickOrder, shelf: Int) -> Sheet {
   require 1 <= shelf <= cart.shelves_mm.size
+  proved require every part in cart.parts { order.picks.has(part.pick) }
+  claim every tile in result.tiles {
+    order.picks.has(tile.part.pick) and tile.step == order.step(tile.part.pick)
+  }
+
   claim is_permutation(result.parts(), cart.parts.filter(part => part.shelf == shelf))
+  claim every tile in result.tiles {
+    tile.is_flagged == must_flag(tile.part.grams, result.height, band)
+  }
 
   height = cart.shelves_mm[shelf - 1]
   zone = reach.zone(band, height)
   parts = cart.parts.filter(part => part.shelf == shelf).sorted_by(part => part.pick)
-  tiles = parts.map(part => Tile { part, is_flagged: reach.is_unsafe(part.grams, zone) })
+  tiles = parts.map(part => Tile {
+    part,
+    step: order.step(part.pick),
+    is_flagged: reach.is_unsafe(part.grams, zone),
+  })
+
   prove tiles.map(tile => tile.part) == parts
   Sheet { shelf, height, zone, tiles }
 }

@@ -11,3 +11,12 @@ test "parts go on their own shelves in pick order, and the unsafe ones are flagg
   expect result.map(sheet => sheet.parts()) == [[cap, hub, hub], [], [axle]]
   expect result.map(sheet => sheet.flagged_parts()) == [[hub, hub], [], []]
 }
+
+test "the ramp runs through the whole cart, and doesn't start again on each shelf" {
+  parts = [(1, 30), (2, 20), (1, 10)].map(((shelf, pick)) => {
+    Part { name: "Clip", grams: 1, shelf, pick }
+  })
+
+  result = for_cart(Cart { name: "A", shelves_mm: [200, 900], parts }, band)
+  expect result.map(sheet => sheet.tiles.map(tile => Int(tile.step))) == [[0, 1000], [500]]
+}
