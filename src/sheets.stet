@@ -61,6 +61,8 @@ pub fn for_cart(cart: Cart, band: Band) -> List<Sheet> {
     every b in order.picks {
       if a <= b { order.step(a) <= order.step(b) }
     }
+  } by {
+    if a <= b { ramp.steps_follow_picks(order, a, b) }
   }
 
   List.filled_by(cart.shelves_mm.size, at => for_shelf(cart, band, order, at + 1))
