@@ -1,0 +1,98 @@
+// Text on a canvas, in a small bitmap font.
+import shading { Rgb }
+import unicode
+import ./canvas { Canvas, Rect }
+
+// The font draws ASCII in blocks of 16 glyphs, each block under a line of labels. The last glyph
+// stands for any other character.
+const font_file: Str = embed "font.txt"
+const font_lines: List<Text> = font_file.lines().map(line => "{line}")
+const glyphs_per_block = 16
+const other_glyph = 0x7f
+
+// The size of a character at scale 1, with the gap after it and the room for descenders.
+pub const cell_width = 6
+pub const cell_height = 9
+
+// Accents are dropped, so that a name such as Kühler can still be read.
+fn glyphs(text: Str) -> List<u8> {
+  var result = List<u8>()
+  for char in unicode.nfkd(text).chars {
+    if char is ' '..='~' {
+      result.push(u8(Int(char)))
+    } else if char is not '\u{300}'..='\u{36f}' {
+      result.push(other_glyph)
+    }
+  }
+
+  result
+}
+
+fn has_dot(glyph: u8, column: Int, row: Int) -> Bool {
+  index = Int(glyph) - ' '
+  line = font_lines[index / glyphs_per_block * (cell_height + 1) + 1 + row]
+  line[index % glyphs_per_block * cell_width + column] == '#'
+}
+
+// Returns at most `columns` glyphs. The middle is what's cut, since part names often differ only
+// at the end.
+fn shortened(line: [u8], columns: Int) -> List<u8> {
+  require columns >= 3
+  claim result.size <= columns
+
+  if line.size <= columns { return copy line }
+  kept = columns - 3
+  concat([line[..kept - kept / 2], "...", line[line.size - kept / 2..]])
+}
+
+// Breaks at spaces where it can, and shortens the last line if there's still too much.
+fn wrapped(text: [u8], columns: Int, max_lines: Int) -> List<List<u8>> {
+  var lines = List<List<u8>>(), rest = text.trim()
+  while rest.size > columns and lines.size < max_lines - 1 {
+    end = rest[..columns + 1].find_last(' ') else columns
+    lines.push(copy rest[..end])
+    rest = rest[end..].trim_start()
+  }
+
+  lines.push(shortened(rest, columns))
+  lines
+}
+
+fn draw_line(edit canvas: Canvas, line: [u8], x: Int, y: Int, scale: Int, color: Rgb) {
+  for at, glyph in line {
+    for row in 0..cell_height {
+      for column in 0..cell_width - 1 {
+        if not has_dot(glyph, column, row) { continue }
+        left = x + (at * cell_width + column) * scale
+        canvas.fill(Rect { x: left, y: y + row * scale, width: scale, height: scale }, color)
+      }
+    }
+  }
+}
+
+pub type Align = left | center | right
+
+// Writes one line at the top of the area, as large as fits in it.
+pub fn write(edit canvas: Canvas, text: Str, area: Rect, color: Rgb, align: Align = :left) {
+  require area.height >= cell_height
+
+  line = shortened(glyphs(text), area.width / cell_width)
+  scale = min(area.height / cell_height, area.width / (cell_width * max(line.size, 1)))
+  spare = area.width - line.size * cell_width * scale
+  indent = match align {
+    :left => 0
+    :center => spare / 2
+    :right => spare
+  }
+
+  draw_line(edit canvas, line, area.x + indent, area.y, scale, color)
+}
+
+// Writes as many lines as fit in the area.
+pub fn write_wrapped(edit canvas: Canvas, text: Str, area: Rect, scale: Int, color: Rgb) {
+  line_height = (cell_height + 1) * scale
+  lines = wrapped(glyphs(text), area.width / (cell_width * scale), area.height / line_height)
+  for at, line in lines {
+    draw_line(edit canvas, line, area.x, area.y + at * line_height, scale, color)
+  }
+}

@@ -1,0 +1,40 @@
+import shading { black, white }
+
+fn wrap(text: Str, columns: Int, max_lines: Int) -> List<Text> {
+  wrapped(glyphs(text), columns, max_lines).map(line => line.utf8_lossy())
+}
+
+fn dots(glyph: u8) -> Text {
+  rows = List.filled_by(cell_height, row => {
+    List
+      .filled_by(cell_width - 1, column => if has_dot(glyph, column, row) { "#" } else { "." })
+      .join("")
+  })
+
+  rows.join(" ")
+}
+
+test "every character has a glyph of its own" {
+  expect dots('F') == "##### #.... #.... ####. #.... #.... #.... ..... ....."
+  expect Set.of(List.filled_by(96, at => dots(u8(at + ' ')))).size == 96
+}
+
+test "accents are dropped, and other characters become a box" {
+  expect glyphs("Kühler é") == "Kuhler e".bytes
+  expect glyphs("軸\n") == "\u{7f}\u{7f}".bytes
+}
+
+test "a name is broken at spaces, and loses its middle if it's still too long" {
+  expect wrap("Brake disc left", 10, 3) == ["Brake disc", "left"]
+  expect wrap("ABCDEFGHIJKLM", 10, 3) == ["ABCDEFGHIJ", "KLM"]
+  expect wrap("Front suspension strut LH", 10, 2) == ["Front", "susp... LH"]
+  expect wrap("", 10, 3) == [""]
+}
+
+// The canvas is just as large as the area, and panics at anything outside it.
+test "any text stays inside its area" (text: Text, extra_width: u8, align: Align) {
+  area = Rect { x: 0, y: 0, width: 36 + Int(extra_width), height: 40 }
+  var canvas = Canvas(area.width, area.height, white)
+  write(edit canvas, text, area, black, align)
+  write_wrapped(edit canvas, text, area, 2, black)
+}
