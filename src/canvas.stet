@@ -11,6 +11,9 @@ pub fn Rect.grown(self, margin: Int) -> Rect {
   Rect { x: @x - margin, y: @y - margin, width: @width + 2 * margin, height: @height + 2 * margin }
 }
 
+// Returns the full-width strip that starts `down` pixels below the top.
+pub fn Rect.strip(self, down: Int, height: Int) -> Rect { Rect { ..self, y: @y + down, height } }
+
 pub fn Rect.size(self) -> Vec2 { vec2(F32(@width), F32(@height)) }
 
 // Drawing outside it panics, since a part that was clipped away would go unnoticed.

@@ -1,0 +1,75 @@
+// These tests read the pixels back from the PPM file.
+import shading { Rgb }
+import ./plan { Band, Part }
+import ./ramp
+
+const band = Band { waist_mm: 900, shoulder_mm: 1400 }
+
+data Image { width: Int, bytes: List<u8> }
+
+fn image_of(cart: Cart, sheet: Sheet) -> Image {
+  canvas = draw(cart, sheet)
+  file = canvas.to_ppm()
+  Image { width: canvas.width, bytes: copy file.last_items(3 * canvas.width * canvas.height) }
+}
+
+fn Image.at(self, x: Int, y: Int) -> List<u8> { copy @bytes[3 * (y * @width + x)..][..3] }
+
+fn is_red(pixel: [u8]) -> Bool { pixel[0] > 180 and pixel[1] < 70 and pixel[2] < 70 }
+
+fn Image.has_red(self) -> Bool { @bytes.chunks(3).any(pixel => is_red(pixel)) }
+
+// The share of the area's edge that's red.
+fn Image.red_edge(self, area: Rect) -> F64 {
+  var edge = List<List<u8>>()
+  for x in area.x..area.right() { edge += [@at(x, area.y), @at(x, area.bottom() - 1)] }
+  for y in area.y..area.bottom() { edge += [@at(area.x, y), @at(area.right() - 1, y)] }
+  F64(edge.count(pixel => is_red(pixel))) / F64(edge.size)
+}
+
+fn bytes_of(color: Rgb) -> List<u8> { copy color.opaque().to_packed().le_bytes()[..3] }
+
+fn cart_with(height: Int, weights: [Int]) -> Cart {
+  parts = List.filled_by(weights.size, at => {
+    Part { name: "Part", grams: weights[at], shelf: 1, pick: at + 1 }
+  })
+
+  Cart { name: "A", shelves_mm: [height], parts }
+}
+
+fn only_image(cart: Cart) -> Image { image_of(cart, sheets.for_cart(cart, band)[0]) }
+
+test "every part is drawn in its pick's color, and just the unsafe ones are outlined" {
+  (height, is_outside) = each((899, true), (900, false), (1400, false), (1401, true))
+  weights: List<Int> = [5001, 5000, 0, 4999, 80_000, 5000, 1, 2, 5001]
+  cart = cart_with(height, weights)
+  sheet = sheets.for_cart(cart, band)[0]
+  image = image_of(cart, sheet)
+
+  for at, grams in weights {
+    cell = deck.cell(deck_area(sheet), at)
+    expect image.red_edge(cell) == if is_outside and grams > 5000 { 1.0 } else { 0.0 }
+    expect image.at(cell.x + 13, cell.y + 100) == bytes_of(ramp.color(at * 125))
+  }
+
+  expect image.has_red() == is_outside
+}
+
+test "a shelf with nothing over 5000 g has no red anywhere" {
+  expect not only_image(cart_with(each(0, 2000), [5000, 1])).has_red()
+}
+
+test "a shelf is amber below the band, green within it and violet above it" {
+  strongest_channels = [899, 900, 1401].map(height => {
+    pixel = only_image(cart_with(height, [])).at(width - 100, 200)
+    pixel.find_max_by(level => level) else panic("a pixel has three channels")
+  })
+
+  expect strongest_channels == [0, 1, 2]
+}
+
+test "the largest numbers and long names fit on a sheet" {
+  name = "Wide name ".repeat(500)
+  part = Part { name, grams: Int.max_value(), shelf: 1, pick: Int.min_value() }
+  expect only_image(Cart { name, shelves_mm: [Int.max_value()], parts: [part] }).has_red()
+}
