@@ -1,18 +1,21 @@
-// cart-sheets PLAN
+// cart-sheets PLAN FOLDER
 import cli
 import io
 import system
+import ./folder
+import ./picture
 import ./plan { Plan }
 import ./report
 import ./sheets
 
-// Lists the parts over 5 kg that are outside the waist-to-shoulder band, and exits with 1 if
-// there are any.
+// Saves a picture of each cart shelf, and lists the parts over 5 kg that are outside the
+// waist-to-shoulder band. Exits with 1 if there are any.
 data Options {
   plan_file: cli.FileOrDash,  // the plan in JSON, or - for standard input
+  out: cli.File,              // where to save the sheets
 }
 
-Options is cli.Cli { plan_file as "PLAN" }
+Options is cli.Cli { plan_file as "PLAN", out as "FOLDER" }
 
 // Each case holds the message for the user.
 type Failure = bad_input(Text) | write_failed(Text)
@@ -26,21 +29,38 @@ fn read_plan(file: cli.FileOrDash) -> Plan {
   plan.parse(source) catch e { fail Failure.bad_input(e.message) }
 }
 
-fn run(options: Options) -> u8 {
-  loading = read_plan(options.plan_file)
-  var listing = "", flagged = 0
-  for cart in loading.carts {
+data Outcome { listing: Text = "", flagged: Int = 0 }
+
+fn save_sheets(loading: Plan, out: Path) -> Outcome {
+  proved require every cart in loading.carts { cart.has_a_shelf_for_every_part() }
+
+  io.make_folders(out)
+  var outcome = Outcome {}
+  for at, cart in loading.carts {
     cart_sheets = sheets.for_cart(cart, loading.band)
-    listing.add(report.for_cart(cart, loading.band, cart_sheets))
-    flagged += cart_sheets.sum(sheet => sheet.flagged_parts().size)
+    for sheet in cart_sheets {
+      folder.save_sheet(out, at + 1, sheet.shelf, picture.draw(cart, sheet).to_ppm())
+      outcome.flagged += sheet.flagged_parts().size
+    }
+
+    outcome.listing.add(report.for_cart(at + 1, cart, loading.band, cart_sheets))
   }
 
-  listing.add(report.summary(flagged))
-  io.with_stdout(add => add(listing)) catch e {
+  outcome
+}
+
+// The list is printed last, so that a reader who goes away can't leave sheets unsaved.
+fn run(options: Options) -> u8 {
+  loading = read_plan(options.plan_file)
+  outcome = save_sheets(loading, options.out.path()) catch e {
+    fail Failure.write_failed("not all sheets were saved: {e}")
+  }
+
+  io.with_stdout(add => add(outcome.listing + report.summary(outcome.flagged))) catch e {
     fail Failure.write_failed("the list is incomplete: {e.text()}")
   }
 
-  if flagged > 0 { 1 } else { 0 }
+  if outcome.flagged > 0 { 1 } else { 0 }
 }
 
 fn report_error(exit_code: u8, message: Str) -> u8 {

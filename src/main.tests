@@ -1,5 +1,6 @@
 // These tests run the real main on a simulated machine.
-import server/scenarios { CommandResult, run_command }
+import json
+import server/scenarios { CommandResult, read_file_bytes, run_command }
 
 const unsafe_plan: Str = embed "../test/plans/one-hub.json"
 const safe_plan = unsafe_plan.replace(`"shelf": 1`, `"shelf": 2`)
@@ -12,38 +13,60 @@ fn with_tool(scene: fn()) {
 test "a flagged part is listed, and the exit code is 1" with scenarios {
   listing = """
     Cart A
-      Shelf 1 (300 mm, below the waist): 1 part
+      Shelf 1 (300 mm, below the waist): 1 part, cart-1-shelf-1.ppm
         FLAGGED pick 1: Hub, 6,000 g. Move to shelf 2.
-      Shelf 2 (1000 mm, waist to shoulder): 0 parts
+      Shelf 2 (1000 mm, waist to shoulder): 0 parts, cart-1-shelf-2.ppm
     1 part over 5,000 g outside the waist-to-shoulder band.
 
     """
   with_tool(() => {
-    expect run_command("unsafe.json") == CommandResult { exit_code: 1, stdout: listing }
+    expect run_command("unsafe.json out") == CommandResult { exit_code: 1, stdout: listing }
   })
 }
 
 test "a safe plan exits with 0, from a file or from standard input" with scenarios {
   listing = """
     Cart A
-      Shelf 1 (300 mm, below the waist): 0 parts
-      Shelf 2 (1000 mm, waist to shoulder): 1 part
+      Shelf 1 (300 mm, below the waist): 0 parts, cart-1-shelf-1.ppm
+      Shelf 2 (1000 mm, waist to shoulder): 1 part, cart-1-shelf-2.ppm
     No part over 5,000 g outside the waist-to-shoulder band.
 
     """
   with_tool(() => {
-    expect run_command("safe.json") == CommandResult { stdout: listing }
-    expect run_command("-", input: safe_plan) == CommandResult { stdout: listing }
+    expect run_command("safe.json out") == CommandResult { stdout: listing }
+    expect run_command("- out", input: safe_plan) == CommandResult { stdout: listing }
   })
 }
 
 test "a plan that can't be read exits with 2" with scenarios {
   with_tool(() => {
-    expect run_command("x")
+    expect run_command("x out")
       == CommandResult { exit_code: 2, stderr: "cart-sheets: \"x\": no such file or folder\n" }
-    expect run_command("-", input: safe_plan.replace(", 1000", "")) == CommandResult {
+    expect run_command("- out", input: safe_plan.replace(", 1000", "")) == CommandResult {
       exit_code: 2,
       stderr: "cart-sheets: Hub is on shelf 2, but cart A has 1 shelf\n",
     }
+  })
+}
+
+test "each shelf of each cart gets its own file, even if the carts share a name" with scenarios {
+  var loading = plan.parse(unsafe_plan)
+  loading.carts.push(plan.Cart { name: "A", shelves_mm: [1500], parts: [] })
+  with_tool(() => {
+    expect run_command("- new/out", input: json.encode(loading)).exit_code == 1
+    for (number, shelf) in [(1, 1), (1, 2), (2, 1)] {
+      cart = loading.carts[number - 1]
+      sheet = sheets.for_cart(cart, loading.band)[shelf - 1]
+      expect read_file_bytes("new/out/cart-{number}-shelf-{shelf}.ppm")
+        == picture.draw(cart, sheet).to_ppm()
+    }
+  })
+}
+
+test "sheets that can't be saved exit with 3" with scenarios {
+  with_tool(() => {
+    result = run_command("safe.json unsafe.json")
+    expect result.exit_code == 3 and result.stdout == ""
+    expect result.stderr.starts_with("cart-sheets: not all sheets were saved: \"unsafe.json\"")
   })
 }

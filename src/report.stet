@@ -1,5 +1,6 @@
 // The printed list of parts to move.
 import printf
+import ./folder
 import ./plan { Band, Cart, Part }
 import ./reach
 import ./sheets { Sheet }
@@ -21,11 +22,12 @@ pub fn advice(cart: Cart, band: Band) -> Text {
   "Move to shelf {shelves.join(" or ")}."
 }
 
-pub fn for_cart(cart: Cart, band: Band, cart_sheets: [Sheet]) -> Text {
+pub fn for_cart(cart_number: Int, cart: Cart, band: Band, cart_sheets: [Sheet]) -> Text {
   var text = "Cart {printf.replace_control_chars(cart.name)}\n"
   for sheet in cart_sheets {
     text.add("  Shelf {sheet.shelf} ({describe_place(sheet)}): ")
-    text.add("{sheet.tiles.size.with_noun("part", "parts")}\n")
+    text.add("{sheet.tiles.size.with_noun("part", "parts")}, ")
+    text.add("{folder.sheet_name(cart_number, sheet.shelf)}\n")
     for part in sheet.flagged_parts() {
       text.add("    FLAGGED {describe_part(part)}. {advice(cart, band)}\n")
     }

@@ -23,10 +23,12 @@ cat > plan.json <<'END'
  "carts": [{"name": "A", "shelves_mm": [300, 1000],
    "parts": [{"name": "Hub", "grams": 6000, "shelf": 1, "pick": 1}]}]}
 END
-expect_exit 1 "$PROGRAM" plan.json
+expect_exit 1 "$PROGRAM" plan.json sheets
 expect_text out 'FLAGGED pick 1: Hub, 6,000 g'
+[ "$(ls sheets | tr '\n' ' ')" = 'cart-1-shelf-1.ppm cart-1-shelf-2.ppm ' ]
+[ "$(head -n 1 sheets/cart-1-shelf-1.ppm)" = P6 ]
 
-expect_exit 2 "$PROGRAM" missing
+expect_exit 2 "$PROGRAM" missing sheets
 expect_text err 'no such file or folder'
 
 expect_exit 0 "$PROGRAM" --help
