@@ -95,7 +95,7 @@ fn draw_top_and_side(edit canvas: Canvas, front: Rect, color: Rgb) {
   for back in 1..=box_depth {
     distance = F32(back) / F32(box_depth)
     slice = Rect { ..front, x: front.x + back, y: front.y - back }
-    top = color.mix(white, 0.3 - 0.15 * distance)
+    top = (color * 1.3).min(white).mix(white, 0.08 - 0.06 * distance)
     canvas.fill(Rect { ..slice, height: 1 }, if back == box_depth { color * 0.25 } else { top })
     canvas.fill(Rect { ..slice, width: 1, height: 1 }, color * 0.25)
     canvas.fill(Rect { ..slice, x: slice.right() - 1, width: 1 }, color * (0.5 - 0.2 * distance))

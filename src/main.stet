@@ -39,7 +39,7 @@ fn save_sheets(loading: Plan, out: Path) -> Outcome {
   for at, cart in loading.carts {
     cart_sheets = sheets.for_cart(cart, loading.band)
     for sheet in cart_sheets {
-      folder.save_sheet(out, at + 1, sheet.shelf, picture.draw(cart, sheet).to_ppm())
+      folder.save_sheet(out, at + 1, sheet.shelf, picture.draw(cart, loading.band, sheet).to_ppm())
       outcome.flagged += sheet.flagged_parts().size
     }
 

@@ -58,7 +58,7 @@ test "each shelf of each cart gets its own file, even if the carts share a name"
       cart = loading.carts[number - 1]
       sheet = sheets.for_cart(cart, loading.band)[shelf - 1]
       expect read_file_bytes("new/out/cart-{number}-shelf-{shelf}.ppm")
-        == picture.draw(cart, sheet).to_ppm()
+        == picture.draw(cart, loading.band, sheet).to_ppm()
     }
   })
 }

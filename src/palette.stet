@@ -10,7 +10,7 @@ pub const faint_ink = srgb(0x565e6b)
 pub const flag_red = srgb(0xd90f1c)
 
 const amber = srgb(0xf3d3a0)
-const green = srgb(0xc6e6bd)
+const green = srgb(0xaccf88)
 const violet = srgb(0xd6cbf0)
 
 pub fn tint(zone: Zone) -> Rgb {
@@ -21,8 +21,8 @@ pub fn tint(zone: Zone) -> Rgb {
   }
 }
 
-// Returns whichever of dark and white text has more contrast.
+// Returns whichever of dark and white text is easier to read.
 pub fn ink_on(background: Rgb) -> Rgb {
   luminance = 0.2126 * background.r + 0.7152 * background.g + 0.0722 * background.b
-  if luminance > 0.2 { ink } else { white }
+  if luminance > 0.25 { ink } else { white }
 }

@@ -4,13 +4,14 @@ import ./canvas { Canvas, Rect }
 import ./deck
 import ./lettering { write }
 import ./palette { faint_ink, flag_red, ink, paper }
-import ./plan { Cart }
+import ./plan { Band, Cart }
 import ./report
 import ./sheets { Sheet }
+import ./side_view
 
 const margin = 24
 const heading_height = 80
-const width = deck.width + 2 * margin
+const width = side_view.width + deck.width + 3 * margin
 
 fn deck_area(sheet: Sheet) -> Rect {
   Rect {
@@ -21,10 +22,12 @@ fn deck_area(sheet: Sheet) -> Rect {
   }
 }
 
-pub fn draw(cart: Cart, sheet: Sheet) -> Canvas {
+pub fn draw(cart: Cart, band: Band, sheet: Sheet) -> Canvas {
   shelf = deck_area(sheet)
   var canvas = Canvas(width, shelf.bottom() + margin, paper)
   draw_heading(edit canvas, cart, sheet)
+  side = Rect { x: margin, y: shelf.y, width: side_view.width, height: side_view.height }
+  side_view.draw(edit canvas, cart, band, sheet, side)
   deck.draw(edit canvas, sheet, shelf)
   canvas
 }
@@ -32,7 +35,7 @@ pub fn draw(cart: Cart, sheet: Sheet) -> Canvas {
 fn draw_heading(edit canvas: Canvas, cart: Cart, sheet: Sheet) {
   badge = Rect { x: width - margin - 240, y: margin, width: 240, height: 60 }
   titles = Rect { ..badge, x: margin, width: badge.x - 2 * margin }
-  write(edit canvas, "Cart {cart.name}", titles.strip(0, 36), ink)
+  write(edit canvas, "Cart: {cart.name}", titles.strip(0, 36), ink)
   place = "Shelf {sheet.shelf} of {cart.shelves_mm.size}: {report.describe_place(sheet)}"
   write(edit canvas, place, titles.strip(46, 18), faint_ink)
 

@@ -8,7 +8,7 @@ const band = Band { waist_mm: 900, shoulder_mm: 1400 }
 data Image { width: Int, bytes: List<u8> }
 
 fn image_of(cart: Cart, sheet: Sheet) -> Image {
-  canvas = draw(cart, sheet)
+  canvas = draw(cart, band, sheet)
   file = canvas.to_ppm()
   Image { width: canvas.width, bytes: copy file.last_items(3 * canvas.width * canvas.height) }
 }
@@ -72,4 +72,25 @@ test "the largest numbers and long names fit on a sheet" {
   name = "Wide name ".repeat(500)
   part = Part { name, grams: Int.max_value(), shelf: 1, pick: Int.min_value() }
   expect only_image(Cart { name, shelves_mm: [Int.max_value()], parts: [part] }).has_red()
+}
+
+test "the side view marks the sheet's own shelf, at its height" {
+  cart = Cart { name: "A", shelves_mm: [1000, 0, 2000], parts: [] }
+  marked_rows = sheets.for_cart(cart, band).map(sheet => {
+    image = image_of(cart, sheet)
+    top = deck_area(sheet).y
+    rows = List.filled_by(side_view.height, row => image.at(margin + 140, top + row))
+    rows.find(bytes_of(ink)) else panic("no shelf is marked")
+  })
+
+  expect marked_rows[2] < marked_rows[0]
+  expect marked_rows[0] - marked_rows[2] == marked_rows[1] - marked_rows[0]
+}
+
+test "any band and any heights fit in the side view" {
+  most = Int.max_value()
+  (waist_mm, shoulder_mm) = each((0, 1), (0, most), (most - 1, most))
+  cart = Cart { name: "", shelves_mm: [0, each(0, most)], parts: [] }
+  extreme = Band { waist_mm, shoulder_mm }
+  for sheet in sheets.for_cart(cart, extreme) { expect draw(cart, extreme, sheet).width == width }
 }
