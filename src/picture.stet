@@ -5,12 +5,15 @@ import ./deck
 import ./lettering { write }
 import ./palette { faint_ink, flag_red, ink, paper }
 import ./plan { Band, Cart }
+import ./ramp
 import ./report
 import ./sheets { Sheet }
 import ./side_view
 
 const margin = 24
 const heading_height = 80
+const legend_height = 44
+const line_height = 24
 const width = side_view.width + deck.width + 3 * margin
 
 fn deck_area(sheet: Sheet) -> Rect {
@@ -24,11 +27,20 @@ fn deck_area(sheet: Sheet) -> Rect {
 
 pub fn draw(cart: Cart, band: Band, sheet: Sheet) -> Canvas {
   shelf = deck_area(sheet)
-  var canvas = Canvas(width, shelf.bottom() + margin, paper)
-  draw_heading(edit canvas, cart, sheet)
   side = Rect { x: margin, y: shelf.y, width: side_view.width, height: side_view.height }
+  legend = Rect { ..shelf, y: max(shelf.bottom(), side.bottom()) + 16, height: legend_height }
+  lines = flag_lines(cart, band, sheet)
+  list = Rect { ..shelf, y: legend.bottom() + 12, height: lines.size * line_height }
+
+  var canvas = Canvas(width, list.bottom() + margin / 2, paper)
+  draw_heading(edit canvas, cart, sheet)
   side_view.draw(edit canvas, cart, band, sheet, side)
   deck.draw(edit canvas, sheet, shelf)
+  draw_legend(edit canvas, cart, legend)
+  for at, line in lines {
+    write(edit canvas, line, list.strip(at * line_height, 18), flag_red)
+  }
+
   canvas
 }
 
@@ -47,4 +59,32 @@ fn draw_heading(edit canvas: Canvas, cart: Cart, sheet: Sheet) {
     canvas.fill(badge, flag_red)
     write(edit canvas, "{flagged} TO MOVE", badge.strip(20, 27), white, :center)
   }
+}
+
+fn draw_legend(edit canvas: Canvas, cart: Cart, area: Rect) {
+  bar = area.strip(0, 18)
+  for column in 0..bar.width {
+    color = ramp.color(column * ramp.last_step / (bar.width - 1))
+    canvas.fill(Rect { ..bar, x: bar.x + column, width: 1 }, color)
+  }
+
+  canvas.outline(bar.grown(1), 1, faint_ink)
+  title = Rect { x: margin, y: bar.y + 2, width: side_view.width, height: 18 }
+  write(edit canvas, "Pick order", title, ink, :right)
+
+  picks = cart.parts.map(part => part.pick)
+  first = picks.min() else return
+  labels = area.strip(26, 18)
+  write(edit canvas, "first: #{first}", labels, faint_ink)
+  if picks.max() is some(last) and last != first {
+    write(edit canvas, "last: #{last}", labels, faint_ink, :right)
+  }
+}
+
+// The sheet lists its own flagged parts, so that it can be used without the printed list.
+fn flag_lines(cart: Cart, band: Band, sheet: Sheet) -> List<Text> {
+  parts = sheet.flagged_parts()
+  if parts.is_empty() { return [] }
+  ["Too heavy for this height. {report.advice(cart, band)}"]
+    + parts.map(part => "- {report.describe_part(part)}")
 }

@@ -94,3 +94,27 @@ test "any band and any heights fit in the side view" {
   extreme = Band { waist_mm, shoulder_mm }
   for sheet in sheets.for_cart(cart, extreme) { expect draw(cart, extreme, sheet).width == width }
 }
+
+test "the legend runs from the first pick's color to the last one's" {
+  cart = cart_with(1000, [1, 1])
+  sheet = sheets.for_cart(cart, band)[0]
+  image = image_of(cart, sheet)
+  shelf = deck_area(sheet)
+  expect image.at(shelf.x, shelf.bottom() + 20) == bytes_of(ramp.color(sheet.tiles[0].step))
+  expect image.at(shelf.right() - 1, shelf.bottom() + 20)
+    == bytes_of(ramp.color(sheet.tiles[1].step))
+}
+
+test "a sheet lists just its flagged parts, in red below the legend" {
+  cart = Cart { ..cart_with(300, [6000, 5000, 5001]), shelves_mm: [300, 1000] }
+  result = sheets.for_cart(cart, band)
+  expect flag_lines(cart, band, result[1]).is_empty()
+  expect flag_lines(cart, band, result[0]) == [
+    "Too heavy for this height. Move to shelf 2.",
+    "- pick 1: Part, 6,000 g",
+    "- pick 3: Part, 5,001 g",
+  ]
+
+  bottom = image_of(cart, result[0]).bytes
+  expect bottom.last_items(3 * width * 2 * line_height).chunks(3).any(pixel => is_red(pixel))
+}
