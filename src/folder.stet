@@ -1,9 +1,54 @@
 // The folder that the sheets are saved in.
 import io
 
+// The plan is itself in the folder under a sheet's name, and would be lost.
+pub data HoldsPlan {}
+
 // Carts go by their place in the plan, since their names may repeat or be unfit for a file.
 pub fn sheet_name(cart_number: Int, shelf: Int) -> Text { "cart-{cart_number}-shelf-{shelf}.ppm" }
 
 pub fn save_sheet(folder: Path, cart_number: Int, shelf: Int, ppm: [u8]) {
   io.save("{folder}/{sheet_name(cart_number, shelf)}", ppm)
+}
+
+// True only of the very names that `sheet_name` gives.
+fn is_sheet_name(name: Str) -> Bool {
+  ["cart", cart_digits, "shelf", shelf_digits] =
+    name.trim_suffix(".ppm").split('-').list() else return false
+
+  cart_number = cart_digits.to_int() else return false
+  shelf = shelf_digits.to_int() else return false
+  cart_number >= 1 and shelf >= 1 and name == sheet_name(cart_number, shelf)
+}
+
+// Makes the folder and removes an earlier run's sheets, since one of a shelf that's gone would
+// show its parts a second time. That comes before any save, so that a run that's cut short can't
+// leave a mix of two plans. Other runs wait until the lock is dropped.
+pub fn prepare(folder: Path, plan_file: Path?) -> io.Lock {
+  io.make_folders(folder)
+  lock = io.lock("{folder}/")
+  old_sheets = io.list_names(folder).filter(name => is_sheet_name(name))
+  if plan_file is some(input)
+      and old_sheets.any(name => io.is_same_file(input, "{folder}/{name}")) {
+    fail HoldsPlan {}
+  }
+
+  for name in old_sheets { io.remove("{folder}/{name}") }
+  lock
+}
+
+test "only a sheet's exact name is taken for one" {
+  expect is_sheet_name(sheet_name(12, 3))
+  expect not is_sheet_name(
+    each(
+      "cart-1-shelf-1",
+      "cart-1-shelf-1.png",
+      "cart-1-shelf-1.ppm.ppm",
+      "cart-1-shelf-1-old.ppm",
+      "cart-01-shelf-1.ppm",
+      "cart-0-shelf-1.ppm",
+      "cart-a-shelf-1.ppm",
+      "",
+    )
+  )
 }

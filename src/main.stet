@@ -34,7 +34,6 @@ data Outcome { listing: Text = "", flagged: Int = 0 }
 fn save_sheets(loading: Plan, out: Path) -> Outcome {
   proved require every cart in loading.carts { cart.has_a_shelf_for_every_part() }
 
-  io.make_folders(out)
   var outcome = Outcome {}
   for at, cart in loading.carts {
     cart_sheets = sheets.for_cart(cart, loading.band)
@@ -52,8 +51,14 @@ fn save_sheets(loading: Plan, out: Path) -> Outcome {
 // The list is printed last, so that a reader who goes away can't leave sheets unsaved.
 fn run(options: Options) -> u8 {
   loading = read_plan(options.plan_file)
-  outcome = save_sheets(loading, options.out.path()) catch e {
-    fail Failure.write_failed("not all sheets were saved: {e}")
+  outcome = {
+    _lock = folder.prepare(options.out.path(), options.plan_file.path())
+    save_sheets(loading, options.out.path())
+  } catch e {
+    fail match e {
+      folder.HoldsPlan(_) => Failure.bad_input("the plan has a sheet's name, and would be replaced")
+      io.Error(cause) => Failure.write_failed("not all sheets were saved: {cause}")
+    }
   }
 
   io.with_stdout(add => add(outcome.listing + report.summary(outcome.flagged))) catch e {

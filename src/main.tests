@@ -1,6 +1,8 @@
 // These tests run the real main on a simulated machine.
 import json
-import server/scenarios { CommandResult, read_file_bytes, run_command }
+import server/scenarios {
+  CommandResult, check_concurrent, read_file, read_file_bytes, run_command, write_file,
+}
 
 const unsafe_plan: Str = embed "../test/plans/one-hub.json"
 const safe_plan = unsafe_plan.replace(`"shelf": 1`, `"shelf": 2`)
@@ -69,4 +71,33 @@ test "sheets that can't be saved exit with 3" with scenarios {
     expect result.exit_code == 3 and result.stdout == ""
     expect result.stderr.starts_with("cart-sheets: not all sheets were saved: \"unsafe.json\"")
   })
+}
+
+test "an earlier plan's sheets are removed, and other files are kept" with scenarios {
+  with_tool(() => {
+    expect run_command("unsafe.json out").exit_code == 1
+    write_file("out/cart-1-shelf-2-approved.ppm", "mine")
+    expect run_command("- out", input: unsafe_plan.replace(", 1000", "")).exit_code == 1
+    expect read_file_bytes("out/cart-1-shelf-1.ppm") is not none
+    expect read_file_bytes("out/cart-1-shelf-2.ppm") is none
+    expect read_file("out/cart-1-shelf-2-approved.ppm") == "mine"
+  })
+}
+
+test "a refused plan leaves the folder as it was" with scenarios {
+  with_tool(() => {
+    write_file("cart-1-shelf-1.ppm", safe_plan)
+    expect run_command("- .", input: "[]").exit_code == 2
+    expect run_command("cart-1-shelf-1.ppm .") == CommandResult {
+      exit_code: 2,
+      stderr: "cart-sheets: the plan has a sheet's name, and would be replaced\n",
+    }
+
+    expect read_file("cart-1-shelf-1.ppm") == safe_plan
+  })
+}
+
+test "two runs into one folder act as if one ran after the other" with scenarios {
+  set_time_limit(120s)
+  with_tool(() => check_concurrent("unsafe.json out", "safe.json out"))
 }
