@@ -1,0 +1,75 @@
+#!/usr/bin/env python3
+"""Runs a large random plan through $PROGRAM, and checks the list and the pixels against SPEC.md."""
+import json
+import os
+import random
+import re
+import subprocess
+
+WAIST, SHOULDER = 900, 1400
+HEIGHTS = [0, 899, 900, 1150, 1400, 1401, 1900]
+
+# Where src/picture.stet and src/deck.stet put the parts.
+FIRST_CELL, CELL_SIZE, COLUMNS = (267, 123), (224, 184), 4
+
+rng = random.Random(1)
+
+
+def make_cart(name, size):
+    shelves = rng.sample(HEIGHTS, 4)
+    parts = [
+        {
+            "name": f"{name}-{number}",
+            "grams": rng.choice([0, 120, 4999, 5000, 5001, 23000]),
+            "shelf": rng.randint(1, len(shelves)),
+            "pick": rng.randint(1, 3 * size),
+        }
+        for number in range(size)
+    ]
+    return {"name": name, "shelves_mm": shelves, "parts": parts}
+
+
+def must_flag(cart, part):
+    return part["grams"] > 5000 and not WAIST <= cart["shelves_mm"][part["shelf"] - 1] <= SHOULDER
+
+
+def read_ppm(path):
+    with open(path, "rb") as file:
+        magic, size, levels, pixels = file.read().split(b"\n", 3)
+    width, height = map(int, size.split())
+    assert (magic, levels, len(pixels)) == (b"P6", b"255", 3 * width * height), path
+    return lambda x, y: tuple(pixels[3 * (y * width + x) : 3 * (y * width + x + 1)])
+
+
+def check_sheets(number, cart):
+    colors = []
+    for shelf in range(1, len(cart["shelves_mm"]) + 1):
+        pixel = read_ppm(f"sheets/cart-{number}-shelf-{shelf}.ppm")
+        parts = sorted((p for p in cart["parts"] if p["shelf"] == shelf), key=lambda p: p["pick"])
+        for at, part in enumerate(parts):
+            x = FIRST_CELL[0] + at % COLUMNS * CELL_SIZE[0]
+            y = FIRST_CELL[1] + at // COLUMNS * CELL_SIZE[1]
+            red, green, blue = pixel(x + 1, y + 100)
+            assert (red > 180 and green < 70 and blue < 70) == must_flag(cart, part), part
+            colors.append((part["pick"], pixel(x + 13, y + 100)))
+
+    colors.sort()
+    assert colors[0][1] == (0xFB, 0xF3, 0xC4) and colors[-1][1] == (0x16, 0x28, 0x6C)
+    for (pick, color), (next_pick, next_color) in zip(colors, colors[1:]):
+        assert all(level >= next_level for level, next_level in zip(color, next_color))
+        assert pick != next_pick or color == next_color
+
+
+carts = [make_cart(f"C{number}", 30) for number in range(10)] + [make_cart("Huge", 1500)]
+plan = {"band": {"waist_mm": WAIST, "shoulder_mm": SHOULDER}, "carts": carts}
+run = subprocess.run(
+    [os.environ["PROGRAM"], "-", "sheets"], input=json.dumps(plan), capture_output=True, text=True
+)
+assert (run.returncode, run.stderr) == (1, ""), run.stderr
+
+flagged = [part["name"] for cart in carts for part in cart["parts"] if must_flag(cart, part)]
+assert sorted(re.findall(r"FLAGGED pick \d+: (\S+),", run.stdout)) == sorted(flagged)
+assert run.stdout.splitlines()[-1].startswith(f"{len(flagged)} parts over")
+assert len(os.listdir("sheets")) == sum(len(cart["shelves_mm"]) for cart in carts)
+for number, cart in enumerate(carts, 1):
+    check_sheets(number, cart)
