@@ -1,5 +1,5 @@
 // Draws a shelf from above and in front, with its parts as boxes in pick order.
-import shading { Rgb, Rgba, Vec2, black, smoothstep, white }
+import shading { Rgb, Rgba, Vec2, black, smoothstep, transparent, white }
 import ./canvas { Canvas, Rect }
 import ./lettering { write, write_wrapped }
 import ./palette { faint_ink, flag_red, ink, ink_on }
@@ -85,6 +85,11 @@ fn draw_shadow(edit canvas: Canvas, front: Rect) {
   center = area.size() / 2
   half_core = front.grown(-blur).size() / 2
   canvas.shade(area, at => {
+    // Blending is slow, and the box is about to cover most of its own shadow.
+    if at.x < F32(front.width) and F32(front.y) < F32(area.y) + at.y < F32(front.bottom()) {
+      return transparent
+    }
+
     outside = ((at - center).abs() - half_core).max(Vec2.zero()).length()
     black.with_alpha(0.55 * smoothstep(F32(2 * blur), 6, outside))
   })
