@@ -11,3 +11,14 @@
 3. A later pick is never drawn earlier on the color ramp than an earlier pick of the same cart.
 4. Every part in the plan appears on exactly one sheet, which is its own shelf's.
 5. A plan with a mistake in it is refused whole, so no part is quietly left out.
+
+## Other rules
+- Picks may have gaps and ties. They're spread evenly along the ramp by rank, and tied picks share a color. If a cart has only one pick number, it gets the first color.
+- On a cart with over 100 different picks, neighboring picks may share a color.
+- A sheet shows parts in pick order, four to a row, since a plan doesn't say where on the shelf they stand. Ties keep the plan's order.
+- An empty shelf gets a sheet too.
+- Shelves may be listed in any order, and names may repeat. N in a file's name is the cart's place in the plan.
+- A negative weight or height, a waist that isn't below the shoulder, and an unknown or repeated field are all mistakes. A refused plan leaves the folder as it was.
+- A plan whose own file is one of the folder's `cart-N-shelf-M.ppm` is refused.
+- Old sheets are removed before any new one is saved, so a run that fails may leave too few sheets, but never those of two plans. It prints no list. Runs into one folder take turns.
+- Sheets draw only ASCII: accents are dropped, other characters become a box, and a name that's too long loses its middle. The printed list has names in full.
