@@ -28,7 +28,7 @@ Every field is required, and numbers are whole. Heights are millimeters above th
 These are proved of the contents that are worked out for each cart's sheets:
 - A part is flagged if, and only if, it's over 5000 g and its shelf is outside the band.
 - Each shelf has one sheet, which has just that shelf's parts, each as often as the plan lists it. No part is left off.
-- A later pick never has an earlier place on the color ramp than another pick of its cart.
+- Within a cart, a later pick never gets a place on the color ramp before an earlier pick's.
 
 It's also proved that a plan is never accepted with a part on a shelf that its cart lacks.
 
