@@ -1,4 +1,5 @@
 import shading { black, white }
+import ./reading { Image }
 
 fn wrap(text: Str, columns: Int, max_lines: Int) -> List<Text> {
   wrapped(glyphs(text), columns, max_lines).map(line => line.utf8_lossy())
@@ -37,4 +38,23 @@ test "any text stays inside its area" (text: Text, extra_width: u8, align: Align
   var canvas = Canvas(area.width, area.height, white)
   write(edit canvas, text, area, black, align)
   write_wrapped(edit canvas, text, area, 2, black)
+}
+
+test "every character reads back as it was written, at each size and alignment" {
+  text = List.filled_by(94, at => "{Char(u8(at + '!'))}").join("") + " end"
+  area = Rect { x: 1, y: 1, width: 2400, height: each(1..=4) * cell_height }
+  var canvas = Canvas(area.right() + 1, area.bottom() + 1, white)
+  write(edit canvas, text, area, black, each(Align.all))
+  expect Image.of(canvas).lines_in(area.grown(1)) == [text]
+}
+
+test "text that's faint or drawn over doesn't read back" {
+  area = Rect { x: 1, y: 1, width: 60, height: 18 }
+  var canvas = Canvas(62, 20, white)
+  write(edit canvas, "Hub", area, white * 0.7)
+  expect Image.of(canvas).lines_in(area.grown(1)).is_empty()
+
+  write(edit canvas, "Hub", area, black)
+  canvas.fill(Rect { x: 16, y: 2, width: 1, height: 1 }, black)
+  expect Image.of(canvas).lines_in(area.grown(1)) == ["(unreadable)"]
 }

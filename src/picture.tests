@@ -2,22 +2,11 @@
 import shading { Rgb }
 import ./plan { Band, Part }
 import ./ramp
+import ./reading { Image, is_red }
 
 const band = Band { waist_mm: 900, shoulder_mm: 1400 }
 
-data Image { width: Int, bytes: List<u8> }
-
-fn image_of(cart: Cart, sheet: Sheet) -> Image {
-  canvas = draw(cart, band, sheet)
-  file = canvas.to_ppm()
-  Image { width: canvas.width, bytes: copy file.last_items(3 * canvas.width * canvas.height) }
-}
-
-fn Image.at(self, x: Int, y: Int) -> List<u8> { copy @bytes[3 * (y * @width + x)..][..3] }
-
-fn is_red(pixel: [u8]) -> Bool { pixel[0] > 180 and pixel[1] < 70 and pixel[2] < 70 }
-
-fn Image.has_red(self) -> Bool { @bytes.chunks(3).any(pixel => is_red(pixel)) }
+fn image_of(cart: Cart, sheet: Sheet) -> Image { Image.of(draw(cart, band, sheet)) }
 
 // The share of the area's edge that's red.
 fn Image.red_edge(self, area: Rect) -> F64 {
@@ -53,6 +42,46 @@ test "every part is drawn in its pick's color, and just the unsafe ones are outl
   }
 
   expect image.has_red() == is_outside
+}
+
+// The words on the front of the box that's at `index` on the shelf.
+fn label_of(image: Image, sheet: Sheet, index: Int) -> List<Text> {
+  cell = deck.cell(deck_area(sheet), index)
+  image.lines_in(Rect { x: cell.x + 12, y: cell.y + 44, width: 180, height: 120 })
+}
+
+test "each box shows its own part's pick, name and weight, and there's no other box" {
+  parts: List<Part> = [
+    Part { name: "Lower control arm", grams: 5000, shelf: 2, pick: 70 },
+    Part { name: "Kühler 軸", grams: 12_345, shelf: 2, pick: 41 },
+    Part { name: "Elsewhere", grams: 9000, shelf: 1, pick: 5 },
+    Part { name: "Clip", grams: 0, shelf: 2, pick: 41 },
+    Part { name: "Front suspension strut with spring and mount LH", grams: 9, shelf: 2, pick: 99 },
+    Part { name: "Bolt M14", grams: 640, shelf: 2, pick: -3 },
+  ]
+
+  cart = Cart { name: "A", shelves_mm: [1000, each(300, 1200)], parts }
+  sheet = sheets.for_cart(cart, band)[1]
+  image = image_of(cart, sheet)
+  expect List.filled_by(8, index => label_of(image, sheet, index)) == [
+    ["#-3", "Bolt M14", "640 g"],
+    ["#41", "Kuhler □", "12,345 g"],
+    ["#41", "Clip", "0 g"],
+    ["#70", "Lower control", "arm", "5,000 g"],
+    ["#99", "Front", "suspension", "strut ...nt LH", "9 g"],
+    [],
+    [],
+    [],
+  ]
+}
+
+test "a box's words can be read on every part of the ramp" {
+  cart = cart_with(1000, List.filled(21, 1))
+  sheet = sheets.for_cart(cart, band)[0]
+  image = image_of(cart, sheet)
+  for at in 0..21 {
+    expect label_of(image, sheet, at) == ["#{at + 1}", "Part", "1 g"]
+  }
 }
 
 test "a shelf with nothing over 5000 g has no red anywhere" {
