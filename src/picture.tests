@@ -134,6 +134,73 @@ test "the legend runs from the first pick's color to the last one's" {
     == bytes_of(ramp.color(sheet.tiles[1].step))
 }
 
+test "the legend names the whole cart's first and last picks" {
+  (picks, first, last) = each(([20, 30, 10], "first: #10", "last: #30"), ([7; 3], "first: #7", ""))
+  parts = List.filled_by(3, at => Part { name: "Part", grams: 1, shelf: at + 1, pick: picks[at] })
+  cart = Cart { name: "A", shelves_mm: [300, 1000, 1500], parts }
+  sheet = sheets.for_cart(cart, band)[0]
+  image = image_of(cart, sheet)
+  left_half = Rect { x: 240, y: deck_area(sheet).bottom() + 38, width: 480, height: 26 }
+  expect image.lines_in(left_half) == [first]
+  expect image.lines_in(Rect { ..left_half, x: left_half.right() }).join("\n") == last
+}
+
+test "the heading names the cart and the shelf, and the shelf's edge names its zone" {
+  (at, place, edge) = each(
+    (0, "Shelf 1 of 3: 1401 mm, above the shoulder", "ABOVE THE SHOULDER"),
+    (1, "Shelf 2 of 3: 899 mm, below the waist", "BELOW THE WAIST"),
+    (2, "Shelf 3 of 3: 900 mm, waist to shoulder", "WAIST TO SHOULDER"),
+  )
+
+  cart = Cart { name: "Front axle kit", shelves_mm: [1401, 899, 900], parts: [] }
+  sheet = sheets.for_cart(cart, band)[at]
+  image = image_of(cart, sheet)
+  shelf = deck_area(sheet)
+  expect image.lines_in(Rect { x: 0, y: 0, width: 930, height: shelf.y })
+    == ["Cart: Front axle kit", place]
+  expect image.lines_in(shelf.grown(-4).strip(shelf.height - 34, 26)) == [edge]
+}
+
+test "only a shelf with no parts says that it's empty" {
+  cart = Cart { ..cart_with(300, [1]), shelves_mm: [300, 300] }
+  notices = sheets.for_cart(cart, band).map(sheet => {
+    image_of(cart, sheet).lines_in(Rect { x: 560, y: 280, width: 300, height: 60 })
+  })
+
+  expect notices == [[], ["Empty shelf"]]
+}
+
+fn badge_of(image: Image) -> List<Text> {
+  image.lines_in(Rect { x: 940, y: 28, width: 232, height: 52 })
+}
+
+// Everything below the legend.
+fn foot_of(image: Image, sheet: Sheet) -> Rect {
+  y = deck_area(sheet).bottom() + 64
+  Rect { x: 0, y, width: image.width, height: image.height - y }
+}
+
+test "the badge counts the sheet's own flagged parts, and their boxes say MOVE" {
+  var cart = Cart { ..cart_with(300, [6000, 5000, 5001]), shelves_mm: [300, 1000, 1500] }
+  for shelf in [2, 3] {
+    cart.parts.push(Part { name: "Hub", grams: 9000, shelf, pick: 4 })
+  }
+
+  (at, badge, tabs) =
+    each((0, "2 TO MOVE", "MOVE,,MOVE"), (1, "Nothing to move", ""), (2, "1 TO MOVE", "MOVE"))
+
+  sheet = sheets.for_cart(cart, band)[at]
+  image = image_of(cart, sheet)
+  expect badge_of(image) == [badge]
+  expect is_red(image.at(940, 28)) == (tabs != "")
+
+  words = List.filled_by(sheet.tiles.size, index => {
+    image.lines_in(Rect { ..deck.cell(deck_area(sheet), index), width: 72, height: 24 }).join(" ")
+  })
+
+  expect words.join(",") == tabs
+}
+
 test "a sheet lists just its flagged parts, in red below the legend" {
   cart = Cart { ..cart_with(300, [6000, 5000, 5001]), shelves_mm: [300, 1000] }
   result = sheets.for_cart(cart, band)
@@ -144,6 +211,29 @@ test "a sheet lists just its flagged parts, in red below the legend" {
     "- pick 3: Part, 5,001 g",
   ]
 
-  bottom = image_of(cart, result[0]).bytes
-  expect bottom.last_items(3 * width * 2 * line_height).chunks(3).any(pixel => is_red(pixel))
+  images = result.map(sheet => image_of(cart, sheet))
+  expect images[0].lines_in(foot_of(images[0], result[0])) == flag_lines(cart, band, result[0])
+  expect images[1].lines_in(foot_of(images[1], result[1])).is_empty()
+  expect images[0].bytes.last_items(3 * width * 2 * line_height)
+    .chunks(3)
+    .any(pixel => is_red(pixel))
+}
+
+test "the foot lists every flagged part of a deep shelf, and says if there's nowhere to put them" {
+  cart = cart_with(1500, List.filled_by(13, at => 5001 + at))
+  sheet = sheets.for_cart(cart, band)[0]
+  image = image_of(cart, sheet)
+  expect badge_of(image) == ["13 TO MOVE"]
+  expect image.lines_in(foot_of(image, sheet))
+    == ["Too heavy for this height. No shelf of this cart is within the band."]
+      + List.filled_by(13, at => "- pick {at + 1}: Part, 5,{(at + 1).zero_pad(3)} g")
+}
+
+test "a long name doesn't push the pick or the weight out of the foot's list" {
+  part = Part { name: "x".repeat(500), grams: 7200, shelf: 1, pick: 4 }
+  cart = Cart { name: "A", shelves_mm: [300], parts: [part] }
+  sheet = sheets.for_cart(cart, band)[0]
+  image = image_of(cart, sheet)
+  expect image.lines_in(foot_of(image, sheet))[1]
+    == "- pick 4: {"x".repeat(66)}...{"x".repeat(66)}, 7,200 g"
 }
