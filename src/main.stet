@@ -5,6 +5,7 @@ import system
 import ./folder
 import ./picture
 import ./plan { Plan }
+import ./reach { count_to_move, must_move }
 import ./report
 import ./sheets
 
@@ -33,11 +34,18 @@ data Outcome { listing: Text = "", flagged: Int = 0 }
 
 fn save_sheets(loading: Plan, out: Path) -> Outcome {
   proved require every cart in loading.carts { cart.has_a_shelf_for_every_part() }
+  claim if succeeds { result.flagged == count_to_move(loading.carts, loading.band) }
 
   var outcome = Outcome {}
   for at, cart in loading.carts {
+    invariant outcome.flagged == count_to_move(loading.carts[..at], loading.band)
+
     cart_sheets = sheets.for_cart(cart, loading.band)
-    for sheet in cart_sheets {
+    for done, sheet in cart_sheets {
+      invariant outcome.flagged
+        == count_to_move(loading.carts[..at], loading.band)
+          + cart_sheets[..done].sum(each => each.flag_count())
+
       folder.save_sheet(out, at + 1, sheet.shelf, picture.draw(cart, loading.band, sheet).to_ppm())
       outcome.flagged += sheet.flagged_parts().size
     }
@@ -48,8 +56,20 @@ fn save_sheets(loading: Plan, out: Path) -> Outcome {
   outcome
 }
 
+spec fn has_part_to_move(loading: Plan) -> Bool {
+  any cart in loading.carts {
+    any part in cart.parts { must_move(part, cart, loading.band) }
+  }
+}
+
 // The list is printed last, so that a reader who goes away can't leave sheets unsaved.
 fn run(options: Options) -> u8 {
+  claim if succeeds {
+    any plan.parse(_) returned loading {
+      result == if has_part_to_move(loading) { 1 } else { 0 }
+    }
+  }
+
   loading = read_plan(options.plan_file)
   outcome = {
     _lock = folder.prepare(options.out.path(), options.plan_file.path())
@@ -73,6 +93,14 @@ fn report_error(exit_code: u8, message: Str) -> u8 {
 }
 
 fn main() -> u8 {
+  // Once the command line is accepted, 0 and 1 are verdicts on the plan, and never mean a failure.
+  claim if cli.read<Options> returned _ { run.calls.size == 1 }
+  claim if run returned _ {
+    any run(_) returned verdict { result == verdict }
+  }
+
+  claim if run failed _ { result == 2 or result == 3 }
+
   options = cli.read<Options>("cart-sheets") catch e { return cli.report(e) }
   run(options) catch failure {
     match failure {

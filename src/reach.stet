@@ -1,5 +1,5 @@
 // The ergonomic rule: where a picker can reach, and which parts are unsafe there.
-import ./plan { Band, Grams, Millimeters }
+import ./plan { Band, Cart, Grams, Millimeters, Part }
 
 pub const heavy_above_grams = 5000
 
@@ -19,6 +19,14 @@ pub fn zone(band: Band, height: Millimeters) -> Zone {
 // The rule in SPEC.md's words. It shares nothing with the code that it checks.
 pub spec fn must_flag(grams: Int, height: Int, band: Band) -> Bool {
   grams > 5000 and not band.waist_mm <= height <= band.shoulder_mm
+}
+
+pub spec fn must_move(part: Part, cart: Cart, band: Band) -> Bool {
+  cart.shelves_mm.get(part.shelf - 1) is some(height) and must_flag(part.grams, height, band)
+}
+
+pub spec fn count_to_move(carts: [Cart], band: Band) -> Int {
+  carts.sum(cart => cart.parts.count(part => must_move(part, cart, band)))
 }
 
 pub fn is_unsafe(grams: Grams, zone: Zone) -> Bool {

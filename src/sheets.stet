@@ -1,7 +1,7 @@
 // What each shelf's sheet shows. The picture and the printed list both come from this.
 import ./plan { Band, Cart, Millimeters, Part }
 import ./ramp { PickOrder, Step }
-import ./reach { Zone, must_flag }
+import ./reach { Zone, must_flag, must_move }
 
 // One part as it's drawn.
 pub data Tile { part: Part, step: Step, is_flagged: Bool }
@@ -11,7 +11,10 @@ pub data Sheet { shelf: Int, height: Millimeters, zone: Zone, tiles: List<Tile> 
 
 pub fn Sheet.parts(self) -> List<Part> { @tiles.map(tile => tile.part) }
 
+pub spec fn Sheet.flag_count(self) -> Int { @tiles.count(tile => tile.is_flagged) }
+
 pub fn Sheet.flagged_parts(self) -> List<Part> {
+  claim result.size == @flag_count()
   claim every tile in @tiles {
     if tile.is_flagged { result.has(tile.part) }
   }
@@ -45,6 +48,10 @@ pub fn for_cart(cart: Cart, band: Band) -> List<Sheet> {
     }
   }
 
+  // The sheets have as many flags between them as the cart has parts to move.
+  claim result.sum(sheet => sheet.flag_count())
+    == cart.parts.count(part => must_move(part, cart, band))
+
   // A later pick is never earlier on the ramp, even from one shelf to another.
   claim every sheet in result {
     every other_sheet in result {
@@ -65,7 +72,24 @@ pub fn for_cart(cart: Cart, band: Band) -> List<Sheet> {
     if a <= b { ramp.steps_follow_picks(order, a, b) }
   }
 
-  List.filled_by(cart.shelves_mm.size, at => for_shelf(cart, band, order, at + 1))
+  cart_sheets = List.filled_by(cart.shelves_mm.size, at => for_shelf(cart, band, order, at + 1))
+  proof flags_add_up(cart, band, cart_sheets)
+  cart_sheets
+}
+
+// Counting shelf by shelf counts each part once.
+proof fn flags_add_up(cart: Cart, band: Band, first_sheets: [Sheet]) {
+  require every at, sheet in first_sheets {
+    sheet.flag_count()
+      == cart.parts.count(part => part.shelf == at + 1 and must_move(part, cart, band))
+  }
+
+  claim first_sheets.sum(sheet => sheet.flag_count())
+    == cart.parts.count(part => part.shelf <= first_sheets.size and must_move(part, cart, band))
+
+  if not first_sheets.is_empty() {
+    flags_add_up(cart, band, first_sheets[..first_sheets.size - 1])
+  }
 }
 
 pub fn pick_order(cart: Cart) -> PickOrder {
@@ -85,6 +109,9 @@ fn for_shelf(cart: Cart, band: Band, order: PickOrder, shelf: Int) -> Sheet {
   claim every tile in result.tiles {
     tile.is_flagged == must_flag(tile.part.grams, result.height, band)
   }
+
+  claim result.flag_count()
+    == cart.parts.count(part => part.shelf == shelf and must_move(part, cart, band))
 
   height = cart.shelves_mm[shelf - 1]
   zone = reach.zone(band, height)
