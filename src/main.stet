@@ -3,11 +3,15 @@ import cli
 import io
 import system
 import ./folder
+import ./listing
 import ./picture
 import ./plan { Plan }
 import ./reach { count_to_move, must_move }
 import ./report
 import ./sheets
+
+// Nothing is printed but the list, or the help.
+claim never uses Stdout except [run, cli.read, cli.report]
 
 // Saves a picture of each cart shelf, and lists the parts over 5 kg that are outside the
 // waist-to-shoulder band. Exits with 1 if there are any.
@@ -30,15 +34,17 @@ fn read_plan(file: cli.FileOrDash) -> Plan {
   plan.parse(source) catch e { fail Failure.bad_input(e.message) }
 }
 
-data Outcome { listing: Text = "", flagged: Int = 0 }
+data Outcome { text: Text = "", flagged: Int = 0 }
 
 fn save_sheets(loading: Plan, out: Path) -> Outcome {
   proved require every cart in loading.carts { cart.has_a_shelf_for_every_part() }
   claim if succeeds { result.flagged == count_to_move(loading.carts, loading.band) }
+  claim if succeeds { result.text == listing.of_carts(loading.carts, loading.band) }
 
   var outcome = Outcome {}
   for at, cart in loading.carts {
     invariant outcome.flagged == count_to_move(loading.carts[..at], loading.band)
+    invariant outcome.text == listing.of_carts(loading.carts[..at], loading.band)
 
     cart_sheets = sheets.for_cart(cart, loading.band)
     for done, sheet in cart_sheets {
@@ -50,7 +56,7 @@ fn save_sheets(loading: Plan, out: Path) -> Outcome {
       outcome.flagged += sheet.flagged_parts().size
     }
 
-    outcome.listing.add(report.for_cart(at + 1, cart, loading.band, cart_sheets))
+    outcome.text.add(report.for_cart(at + 1, cart, loading.band, cart_sheets))
   }
 
   outcome
@@ -66,9 +72,13 @@ spec fn has_part_to_move(loading: Plan) -> Bool {
 fn run(options: Options) -> u8 {
   claim if succeeds {
     any plan.parse(_) returned loading {
-      result == if has_part_to_move(loading) { 1 } else { 0 }
+      io.printed() == listing.of_plan(loading)
+        and result == if has_part_to_move(loading) { 1 } else { 0 }
     }
   }
+
+  // A run that can't save every sheet prints no list.
+  claim before io.with_stdout(_) { save_sheets returned _ }
 
   loading = read_plan(options.plan_file)
   outcome = {
@@ -81,7 +91,7 @@ fn run(options: Options) -> u8 {
     }
   }
 
-  io.with_stdout(add => add(outcome.listing + report.summary(outcome.flagged))) catch e {
+  io.with_stdout(add => add(outcome.text + report.summary(outcome.flagged))) catch e {
     fail Failure.write_failed("the list is incomplete: {e.text()}")
   }
 

@@ -25,6 +25,13 @@ pub spec fn Cart.has_a_shelf_for_every_part(self) -> Bool {
   every part in @parts { 1 <= part.shelf <= @shelves_mm.size }
 }
 
+// Ties keep the plan's order.
+pub spec fn Cart.shelf_in_pick_order(self, shelf: Int) -> [Part] {
+  claim is_permutation(result, @parts.filter(part => part.shelf == shelf))
+
+  @parts.filter(part => part.shelf == shelf).sorted_by(part => part.pick)
+}
+
 // Unknown fields are refused, since a misspelled or made-up one would otherwise be ignored.
 pub fn parse(source: [u8]) -> Plan {
   claim if succeeds {

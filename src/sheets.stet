@@ -26,6 +26,17 @@ pub fn Sheet.flagged_parts(self) -> List<Part> {
   @tiles.filter(tile => tile.is_flagged).map(tile => tile.part)
 }
 
+// The sheet has the shelf's height and zone, and its parts in pick order with the right ones
+// flagged.
+pub spec fn Sheet.shows(self, cart: Cart, band: Band, shelf: Int) -> Bool {
+  @shelf == shelf
+    and cart.shelves_mm.get(shelf - 1) == @height
+    and (@zone is :low) == (@height < band.waist_mm)
+    and (@zone is :high) == (@height > band.shoulder_mm)
+    and @tiles.map(tile => tile.part) == cart.shelf_in_pick_order(shelf)
+    and every tile in @tiles { tile.is_flagged == must_move(tile.part, cart, band) }
+}
+
 // Returns a sheet for every shelf, even an empty one.
 pub fn for_cart(cart: Cart, band: Band) -> List<Sheet> {
   proved require cart.has_a_shelf_for_every_part()
@@ -33,6 +44,8 @@ pub fn for_cart(cart: Cart, band: Band) -> List<Sheet> {
   claim every at, sheet in result {
     sheet.shelf == at + 1 and sheet.height == cart.shelves_mm[at]
   }
+
+  claim every at, sheet in result { sheet.shows(cart, band, at + 1) }
 
   // A sheet has its own shelf's parts, each as often as the plan does, and no others.
   claim every sheet in result {
@@ -105,6 +118,7 @@ fn for_shelf(cart: Cart, band: Band, order: PickOrder, shelf: Int) -> Sheet {
     order.picks.has(tile.part.pick) and tile.step == order.step(tile.part.pick)
   }
 
+  claim result.shows(cart, band, shelf)
   claim is_permutation(result.parts(), cart.parts.filter(part => part.shelf == shelf))
   claim every tile in result.tiles {
     tile.is_flagged == must_flag(tile.part.grams, result.height, band)
@@ -115,7 +129,7 @@ fn for_shelf(cart: Cart, band: Band, order: PickOrder, shelf: Int) -> Sheet {
 
   height = cart.shelves_mm[shelf - 1]
   zone = reach.zone(band, height)
-  parts = cart.parts.filter(part => part.shelf == shelf).sorted_by(part => part.pick)
+  parts = parts_on(cart, shelf)
   tiles = parts.map(part => Tile {
     part,
     step: order.step(part.pick),
@@ -124,4 +138,18 @@ fn for_shelf(cart: Cart, band: Band, order: PickOrder, shelf: Int) -> Sheet {
 
   prove tiles.map(tile => tile.part) == parts
   Sheet { shelf, height, zone, tiles }
+}
+
+fn parts_on(cart: Cart, shelf: Int) -> List<Part> {
+  claim result == cart.shelf_in_pick_order(shelf)
+  claim is_permutation(result, cart.parts.filter(part => part.shelf == shelf))
+
+  parts = cart.parts.filter(part => part.shelf == shelf).sorted_by(part => part.pick)
+  proof stable_sorts_agree(
+    parts,
+    cart.shelf_in_pick_order(shelf),
+    cart.parts.filter(part => part.shelf == shelf),
+    (a, b) => a.pick < b.pick,
+  )
+  parts
 }

@@ -1,0 +1,89 @@
+// What the printed list has to say, byte for byte, worked out straight from the plan. It's only for
+// claims, and shares no code with the sheets or with report.stet, which it checks.
+import printf
+import ./plan { Band, Cart, Part, Plan }
+import ./reach { count_to_move, must_move }
+
+pub spec fn of_plan(loading: Plan) -> [u8] {
+  of_carts(loading.carts, loading.band) + total(count_to_move(loading.carts, loading.band))
+}
+
+pub spec fn of_carts(carts: [Cart], band: Band) -> [u8] {
+  last = carts.last() else return []
+  of_carts(carts[..carts.size - 1], band) + of_cart(carts.size, last, band)
+}
+
+pub spec fn of_cart(cart_number: Int, cart: Cart, band: Band) -> [u8] {
+  "Cart {printf.replace_control_chars(cart.name)}\n".bytes
+    + of_shelves(cart_number, cart, band, cart.shelves_mm.size)
+}
+
+// The lines for shelves 1 to `last`.
+pub spec fn of_shelves(cart_number: Int, cart: Cart, band: Band, last: Int) -> [u8] {
+  if not 1 <= last <= cart.shelves_mm.size { return [] }
+  of_shelves(cart_number, cart, band, last - 1)
+    + shelf_line(cart_number, cart, band, last)
+    + flag_lines(to_move(cart, band, last), cart, band)
+}
+
+pub spec fn shelf_line(cart_number: Int, cart: Cart, band: Band, shelf: Int) -> [u8] {
+  height = cart.shelves_mm.get(shelf - 1) else return []
+  parts = cart.parts.count(part => part.shelf == shelf)
+  "  Shelf {shelf} ({height} mm, ".bytes
+    + zone(height, band)
+    + "): ".bytes
+    + counted(parts)
+    + ", cart-{cart_number}-shelf-{shelf}.ppm\n".bytes
+}
+
+pub spec fn zone(height: Int, band: Band) -> [u8] {
+  if height < band.waist_mm { return "below the waist".bytes }
+  if height > band.shoulder_mm { "above the shoulder".bytes } else { "waist to shoulder".bytes }
+}
+
+// A shelf's parts that have to be moved, in pick order.
+pub spec fn to_move(cart: Cart, band: Band, shelf: Int) -> [Part] {
+  // Each is there as often as in the plan, and no other part is.
+  claim is_permutation(
+    result,
+    cart.parts.filter(part => part.shelf == shelf and must_move(part, cart, band)),
+  )
+
+  cart.shelf_in_pick_order(shelf).filter(part => must_move(part, cart, band))
+}
+
+pub spec fn flag_lines(parts: [Part], cart: Cart, band: Band) -> [u8] {
+  part = parts.last() else return []
+  flag_lines(parts[..parts.size - 1], cart, band)
+    + "    FLAGGED pick {part.pick}: {printf.replace_control_chars(part.name)}, ".bytes
+    + decimal_with_commas(part.grams)
+    + " g. ".bytes
+    + advice(cart, band)
+    + "\n".bytes
+}
+
+pub spec fn advice(cart: Cart, band: Band) -> [u8] {
+  shelves = shelves_in_band(cart.shelves_mm, band)
+  if shelves.is_empty() { return "No shelf of this cart is within the band.".bytes }
+  "Move to shelf ".bytes + shelves + ".".bytes
+}
+
+pub spec fn shelves_in_band(heights: [Int], band: Band) -> [u8] {
+  height = heights.last() else return []
+  earlier = shelves_in_band(heights[..heights.size - 1], band)
+  if not band.waist_mm <= height <= band.shoulder_mm { return earlier }
+  if earlier.is_empty() {
+    signed_decimal(heights.size)
+  } else {
+    earlier + " or ".bytes + signed_decimal(heights.size)
+  }
+}
+
+pub spec fn total(parts: Int) -> [u8] {
+  (if parts == 0 { "No part".bytes } else { counted(parts) })
+    + " over 5,000 g outside the waist-to-shoulder band.\n".bytes
+}
+
+spec fn counted(parts: Int) -> [u8] {
+  decimal_with_commas(parts) + if parts == 1 { " part".bytes } else { " parts".bytes }
+}
