@@ -7,12 +7,26 @@ pub data HoldsPlan {}
 // Carts go by their place in the plan, since their names may repeat or be unfit for a file.
 pub fn sheet_name(cart_number: Int, shelf: Int) -> Text { "cart-{cart_number}-shelf-{shelf}.ppm" }
 
+fn path_of(folder: Path, name: Str) -> Path { "{folder}/{name}" }
+
 pub fn save_sheet(folder: Path, cart_number: Int, shelf: Int, ppm: [u8]) {
-  io.save("{folder}/{sheet_name(cart_number, shelf)}", ppm)
+  claim before io.save(path, contents, _) {
+    path == path_of(folder, sheet_name(cart_number, shelf)) and contents == ppm
+  }
+
+  claim if succeeds { io.save returned _ }
+
+  io.save(path_of(folder, sheet_name(cart_number, shelf)), ppm)
 }
 
 // True only of the very names that `sheet_name` gives.
 fn is_sheet_name(name: Str) -> Bool {
+  claim if result {
+    any cart_number: Int {
+      any shelf: Int { name == sheet_name(cart_number, shelf) }
+    }
+  }
+
   ["cart", cart_digits, "shelf", shelf_digits] =
     name.trim_suffix(".ppm").split('-').list() else return false
 
@@ -25,15 +39,24 @@ fn is_sheet_name(name: Str) -> Bool {
 // show its parts a second time. That comes before any save, so that a run that's cut short can't
 // leave a mix of two plans. Other runs wait until the lock is dropped.
 pub fn prepare(folder: Path, plan_file: Path?) -> io.Lock {
+  // No file is removed or changed unless it has a sheet's name.
+  claim before io.remove(path, _) {
+    any io.list_names(_) returned names {
+      any name in names { is_sheet_name(name) and path == path_of(folder, name) }
+    }
+  }
+
+  claim never uses files except [files.read, io.make_folders, io.lock, io.remove]
+
   io.make_folders(folder)
   lock = io.lock("{folder}/")
   old_sheets = io.list_names(folder).filter(name => is_sheet_name(name))
   if plan_file is some(input)
-      and old_sheets.any(name => io.is_same_file(input, "{folder}/{name}")) {
+      and old_sheets.any(name => io.is_same_file(input, path_of(folder, name))) {
     fail HoldsPlan {}
   }
 
-  for name in old_sheets { io.remove("{folder}/{name}") }
+  for name in old_sheets { io.remove(path_of(folder, name)) }
   lock
 }
 

@@ -13,6 +13,14 @@ import ./sheets
 // Nothing is printed but the list, or the help.
 claim never uses Stdout except [run, cli.read, cli.report]
 
+// The folder isn't touched until the whole plan has been accepted.
+claim before folder.prepare(_, _) { plan.parse returned _ }
+claim never uses files except [files.read, folder.prepare, folder.save_sheet]
+
+// No sheet is saved beside an earlier plan's, and none is removed once this run has saved it.
+claim before folder.save_sheet(_, _, _, _) { folder.prepare returned _ }
+claim before folder.prepare(_, _) { not folder.save_sheet called }
+
 // Saves a picture of each cart shelf, and lists the parts over 5 kg that are outside the
 // waist-to-shoulder band. Exits with 1 if there are any.
 data Options {
@@ -36,21 +44,49 @@ fn read_plan(file: cli.FileOrDash) -> Plan {
 
 data Outcome { text: Text = "", flagged: Int = 0 }
 
+// The sheets of the cart's shelves 1 to `last` have all been saved.
+spec fn has_saved(cart_number: Int, last: Int) -> Bool {
+  every shelf in 1..=last {
+    any folder.save_sheet(_, number, saved_shelf, _) returned _ {
+      number == cart_number and saved_shelf == shelf
+    }
+  }
+}
+
 fn save_sheets(loading: Plan, out: Path) -> Outcome {
   proved require every cart in loading.carts { cart.has_a_shelf_for_every_part() }
   claim if succeeds { result.flagged == count_to_move(loading.carts, loading.band) }
   claim if succeeds { result.text == listing.of_carts(loading.carts, loading.band) }
 
+  // Each file gets the picture of its own cart's own shelf.
+  claim before folder.save_sheet(_, number, shelf, ppm) {
+    loading.carts.get(number - 1) is some(cart)
+      and sheets.for_cart(cart, loading.band).get(shelf - 1) is some(sheet)
+      and ppm == picture.draw(cart, loading.band, sheet).to_ppm()
+  }
+
+  claim if succeeds {
+    every at, cart in loading.carts { has_saved(at + 1, cart.shelves_mm.size) }
+  }
+
   var outcome = Outcome {}
   for at, cart in loading.carts {
     invariant outcome.flagged == count_to_move(loading.carts[..at], loading.band)
     invariant outcome.text == listing.of_carts(loading.carts[..at], loading.band)
+    invariant every earlier in 0..at {
+      has_saved(earlier + 1, loading.carts[earlier].shelves_mm.size)
+    }
 
     cart_sheets = sheets.for_cart(cart, loading.band)
     for done, sheet in cart_sheets {
       invariant outcome.flagged
         == count_to_move(loading.carts[..at], loading.band)
           + cart_sheets[..done].sum(each => each.flag_count())
+      invariant every earlier in 0..at {
+        has_saved(earlier + 1, loading.carts[earlier].shelves_mm.size)
+      }
+
+      invariant has_saved(at + 1, done)
 
       folder.save_sheet(out, at + 1, sheet.shelf, picture.draw(cart, loading.band, sheet).to_ppm())
       outcome.flagged += sheet.flagged_parts().size
@@ -78,6 +114,10 @@ fn run(options: Options) -> u8 {
   }
 
   // A run that can't save every sheet prints no list.
+  claim before save_sheets(loading, _) {
+    any plan.parse(_) returned parsed { loading == parsed }
+  }
+
   claim before io.with_stdout(_) { save_sheets returned _ }
 
   loading = read_plan(options.plan_file)
