@@ -1,7 +1,7 @@
 // These tests run the real main on a simulated machine.
 import json
 import server/scenarios {
-  CommandResult, check_concurrent, read_file, read_file_bytes, run_command, write_file,
+  CommandResult, check_concurrent, main_host, read_file, read_file_bytes, run_command, write_file,
 }
 
 const unsafe_plan: Str = embed "../test/plans/one-hub.json"
@@ -100,4 +100,43 @@ test "a refused plan leaves the folder as it was" with scenarios {
 test "two runs into one folder act as if one ran after the other" with scenarios {
   set_time_limit(120s)
   with_tool(() => check_concurrent("unsafe.json out", "safe.json out"))
+}
+
+// The sheets in the folder, for shelves 1 to 3.
+fn saved_sheets() -> List<List<u8>?> {
+  List.filled_by(3, at => read_file_bytes("out/cart-1-shelf-{at + 1}.ppm"))
+}
+
+test "a crash or a failing disk never leaves two plans' sheets, or a list without its sheets"
+    with scenarios {
+  set_time_limit(120s)
+  with_tool(() => {
+    complete = run_command("safe.json out")
+    wanted = saved_sheets()
+    for shelf in 1..=3 { write_file("out/cart-1-shelf-{shelf}.ppm", "earlier") }
+
+    result = simulate(() => run_command("safe.json out"))
+    left = saved_sheets()
+    if result.stdout != "" { expect left == wanted }
+    if result.exit_code == 0 { expect result == complete and left == wanted }
+    expect result.exit_code != 1
+
+    // Only a failure of the printing itself may come after some of the list.
+    if result.exit_code == 3 and result.stdout != "" {
+      expect result.stderr.starts_with("cart-sheets: the list is incomplete: ")
+    }
+
+    is_earlier_plan = left.all(sheet => sheet is none or sheet == "earlier".bytes)
+    expect is_earlier_plan or [0, 1, 2].all(at => left[at] is none or left[at] == wanted[at])
+  })
+}
+
+test "a full disk exits with 3, and prints no list" with scenarios {
+  with_tool(() => {
+    // There's room for the first sheet, and not for the second.
+    main_host().edit_disk(disk => { disk.free_bytes = 3_000_000 })
+    result = run_command("unsafe.json out")
+    expect result.exit_code == 3 and result.stdout == ""
+    expect saved_sheets().map(sheet => sheet is not none) == [true, false, false]
+  })
 }

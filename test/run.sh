@@ -28,6 +28,11 @@ expect_text out 'FLAGGED pick 1: Hub, 6,000 g'
 [ "$(ls sheets | tr '\n' ' ')" = 'cart-1-shelf-1.ppm cart-1-shelf-2.ppm ' ]
 [ "$(head -n 1 sheets/cart-1-shelf-1.ppm)" = P6 ]
 
+if [ -w /dev/full ]; then
+  expect_exit 3 sh -c '"$PROGRAM" plan.json sheets > /dev/full'
+  expect_text err 'the list is incomplete'
+fi
+
 expect_exit 2 "$PROGRAM" missing sheets
 expect_text err 'no such file or folder'
 
