@@ -38,7 +38,7 @@ fn is_sheet_name(name: Str) -> Bool {
 // Makes the folder and removes an earlier run's sheets, since one of a shelf that's gone would
 // show its parts a second time. That comes before any save, so that a run that's cut short can't
 // leave a mix of two plans. Other runs wait until the lock is dropped.
-pub fn prepare(folder: Path, plan_file: Path?) -> io.Lock {
+pub fn prepare(folder: Path, plan_file: io.Stat?) -> io.Lock {
   // No file is removed or changed unless it has a sheet's name.
   claim before io.remove(path, _) {
     any io.list_names(_) returned names {
@@ -52,7 +52,9 @@ pub fn prepare(folder: Path, plan_file: Path?) -> io.Lock {
   lock = io.lock("{folder}/")
   old_sheets = io.list_names(folder).filter(name => is_sheet_name(name))
   if plan_file is some(input)
-      and old_sheets.any(name => io.is_same_file(input, path_of(folder, name))) {
+      and old_sheets.any(
+        name => io.stat(path_of(folder, name)) is some(sheet) and sheet.is_same_file(input)
+      ) {
     fail HoldsPlan {}
   }
 

@@ -33,13 +33,16 @@ Options is cli.Cli { plan_file as "PLAN", out as "FOLDER" }
 // Each case holds the message for the user.
 type Failure = bad_input(Text) | write_failed(Text)
 
-fn read_plan(file: cli.FileOrDash) -> Plan {
-  claim if succeeds {
-    every cart in result.carts { cart.has_a_shelf_for_every_part() }
+// `file` identifies the file that the bytes came from. A pipe has none.
+data Source { bytes: List<u8>, file: io.Stat? }
+
+fn read_source(path: Path?) -> Source {
+  if path is some(named) {
+    return Source { bytes: io.reader(named).read_all(), file: io.stat(named) }
   }
 
-  source = io.reader_or_stdin(file.path()).read_all() catch e { fail Failure.bad_input("{e}") }
-  plan.parse(source) catch e { fail Failure.bad_input(e.message) }
+  redirected = io.open_stdin() else return Source { bytes: io.read_stdin(), file: none }
+  Source { bytes: redirected.read_all(), file: redirected.stat() }
 }
 
 data Outcome { text: Text = "", flagged: Int = 0 }
@@ -120,9 +123,10 @@ fn run(options: Options) -> u8 {
 
   claim before io.with_stdout(_) { save_sheets returned _ }
 
-  loading = read_plan(options.plan_file)
+  source = read_source(options.plan_file.path()) catch e { fail Failure.bad_input("{e}") }
+  loading = plan.parse(source.bytes) catch e { fail Failure.bad_input(e.message) }
   outcome = {
-    _lock = folder.prepare(options.out.path(), options.plan_file.path())
+    _lock = folder.prepare(options.out.path(), source.file)
     save_sheets(loading, options.out.path())
   } catch e {
     fail match e {

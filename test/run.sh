@@ -28,6 +28,13 @@ expect_text out 'FLAGGED pick 1: Hub, 6,000 g'
 [ "$(ls sheets | tr '\n' ' ')" = 'cart-1-shelf-1.ppm cart-1-shelf-2.ppm ' ]
 [ "$(head -n 1 sheets/cart-1-shelf-1.ppm)" = P6 ]
 
+# A plan that has a sheet's name is kept, even if it comes by way of standard input.
+expect_exit 1 "$PROGRAM" - sheets < plan.json
+cp plan.json sheets/cart-1-shelf-1.ppm
+expect_exit 2 "$PROGRAM" - sheets < sheets/cart-1-shelf-1.ppm
+expect_text err "the plan has a sheet's name"
+cmp plan.json sheets/cart-1-shelf-1.ppm
+
 if [ -w /dev/full ]; then
   expect_exit 3 sh -c '"$PROGRAM" plan.json sheets > /dev/full'
   expect_text err 'the list is incomplete'
