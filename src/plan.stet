@@ -38,6 +38,15 @@ pub fn parse(source: [u8]) -> Plan {
     every cart in result.carts { cart.has_a_shelf_for_every_part() }
   }
 
+  // The plan is just what the JSON says, and only a part on a missing shelf is refused besides.
+  claim if succeeds {
+    json.decode_strict<Plan>(source) returns written and result == written
+  }
+
+  claim if json.decode_strict<Plan>(source) returns written {
+    succeeds == every cart in written.carts { cart.has_a_shelf_for_every_part() }
+  }
+
   plan = json.decode_strict<Plan>(source) catch e { fail Invalid { message: describe(e, source) } }
   for cart in plan.carts { check_shelves(cart) }
   plan

@@ -22,6 +22,25 @@ test "a part on a shelf that the cart doesn't have is refused" {
     == "Hub is on shelf {shelf}, but cart A has 2 shelves"
 }
 
+test "any plan whose parts are on its shelves is read whole" (band: Band, carts: List<Cart>) {
+  var written = Plan { band, carts }
+  for edit cart in written.carts {
+    cart.shelves_mm.push(0)
+    for edit part in cart.parts { part.shelf = part.shelf.floor_mod(cart.shelves_mm.size) + 1 }
+  }
+
+  expect parse(json.encode(written)) == written
+}
+
+test "a repeated list is refused, so that it can't hide the first one's parts" {
+  expect refusal("}]}]}", `}], "parts": []}]}`) == `line 3: "carts[0].parts": appears twice`
+  expect refusal("}]}]}", `}]}], "carts": []}`) == `line 3: "carts": appears twice`
+}
+
+test "a second plan after the first is refused, and isn't ignored" {
+  expect parse(sample + sample) fails Invalid { .. }
+}
+
 test "a mistake is refused with its place" {
   expect refusal("6000", "-1") == `line 3: "carts[0].parts[0].grams": can't be negative`
   expect refusal("6000", "5000.5") == `line 3: "carts[0].parts[0].grams": must be a whole number`
