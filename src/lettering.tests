@@ -32,6 +32,22 @@ test "a name is broken at spaces, and loses its middle if it's still too long" {
   expect wrap("", 10, 3) == [""]
 }
 
+type Letter = a | b | space
+
+test "wrapping loses no letter of a name, unless dots show where" (letters: List<Letter>) {
+  name = letters.map(letter => if letter is :space { " " } else { "{letter.name}" }).join("")
+  lines = wrap(name, 5, 3)
+  expect lines.size <= 3 and lines.all(line => line.size <= 5)
+
+  (start, end) = (lines.join("").replace(" ", "")).cut_text("...")
+  whole = name.replace(" ", "")
+  if end is some(rest) {
+    expect whole.starts_with(start) and whole.ends_with(rest)
+  } else {
+    expect start == whole
+  }
+}
+
 // The canvas is just as large as the area, and panics at anything outside it.
 test "any text stays inside its area" (text: Text, extra_width: u8, align: Align) {
   area = Rect { x: 0, y: 0, width: 36 + Int(extra_width), height: 40 }

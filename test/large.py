@@ -1,6 +1,7 @@
 #!/usr/bin/env python3
 """Runs a large random plan through $PROGRAM, and checks the list and the pixels against SPEC.md."""
 import json
+import math
 import os
 import random
 import re
@@ -11,6 +12,7 @@ HEIGHTS = [0, 899, 900, 1150, 1400, 1401, 1900]
 
 # Where src/picture.stet and src/deck.stet put the parts.
 FIRST_CELL, CELL_SIZE, COLUMNS = (267, 123), (224, 184), 4
+FOOT_LEFT, FOOT_BELOW_CELLS, LINE_HEIGHT = 248, 121, 24
 
 rng = random.Random(1)
 
@@ -38,13 +40,53 @@ def read_ppm(path):
         magic, size, levels, pixels = file.read().split(b"\n", 3)
     width, height = map(int, size.split())
     assert (magic, levels, len(pixels)) == (b"P6", b"255", 3 * width * height), path
-    return lambda x, y: tuple(pixels[3 * (y * width + x) : 3 * (y * width + x + 1)])
+    return height, lambda x, y: tuple(pixels[3 * (y * width + x) : 3 * (y * width + x + 1)])
+
+
+def read_font():
+    """Returns the character for each pattern of dots."""
+    with open(os.path.join(os.path.dirname(__file__), "..", "src", "font.txt")) as file:
+        lines = file.read().splitlines()
+    font = {}
+    for top in range(0, len(lines), 10):
+        glyphs = zip(*(line.split() for line in lines[top : top + 10]))
+        for label, *rows in glyphs:
+            font["".join(rows)] = " " if label == "blank" else label
+    return font
+
+
+FONT = read_font()
+
+
+def read_text(pixel, left, top, scale, columns):
+    background = pixel(left - 1, top)
+    text = ""
+    for x in range(left, left + 6 * scale * columns, 6 * scale):
+        dots = (pixel(x + dx * scale, top + dy * scale) for dy in range(9) for dx in range(5))
+        text += FONT.get("".join("." if dot == background else "#" for dot in dots), "\ufffd")
+    return text.strip()
+
+
+def read_label(pixel, x, y):
+    return (
+        read_text(pixel, x + 18, y + 50, 3, 9),
+        read_text(pixel, x + 18, y + 79, 2, 14),
+        read_text(pixel, x + 18, y + 143, 2, 14),
+    )
+
+
+def check_foot(pixel, height, top, flagged):
+    """The foot has a line of advice, then one for each flagged part, and then the sheet ends."""
+    for row, part in enumerate(flagged, 1):
+        line = f"- pick {part['pick']}: {part['name']}, {part['grams']:,} g"
+        assert read_text(pixel, FOOT_LEFT, top + row * LINE_HEIGHT, 2, 40) == line, part
+    assert (height - top) // LINE_HEIGHT == (len(flagged) + 1 if flagged else 0)
 
 
 def check_sheets(number, cart):
     colors = []
     for shelf in range(1, len(cart["shelves_mm"]) + 1):
-        pixel = read_ppm(f"sheets/cart-{number}-shelf-{shelf}.ppm")
+        height, pixel = read_ppm(f"sheets/cart-{number}-shelf-{shelf}.ppm")
         parts = sorted((p for p in cart["parts"] if p["shelf"] == shelf), key=lambda p: p["pick"])
         for at, part in enumerate(parts):
             x = FIRST_CELL[0] + at % COLUMNS * CELL_SIZE[0]
@@ -52,6 +94,12 @@ def check_sheets(number, cart):
             red, green, blue = pixel(x + 1, y + 100)
             assert (red > 180 and green < 70 and blue < 70) == must_flag(cart, part), part
             colors.append((part["pick"], pixel(x + 13, y + 100)))
+            label = (f"#{part['pick']}", part["name"], f"{part['grams']:,} g")
+            assert read_label(pixel, x, y) == label, part
+
+        rows = max(math.ceil(len(parts) / COLUMNS), 2)
+        foot = FIRST_CELL[1] + rows * CELL_SIZE[1] + FOOT_BELOW_CELLS
+        check_foot(pixel, height, foot, [part for part in parts if must_flag(cart, part)])
 
     colors.sort()
     assert colors[0][1] == (0xFB, 0xF3, 0xC4) and colors[-1][1] == (0x16, 0x28, 0x6C)
