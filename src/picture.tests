@@ -134,6 +134,18 @@ test "the legend runs from the first pick's color to the last one's" {
     == bytes_of(ramp.color(sheet.tiles[1].step))
 }
 
+test "a box's color is on the legend, as far along as its pick is in the order" {
+  cart = cart_with(1000, List.filled(5, 1))
+  sheet = sheets.for_cart(cart, band)[0]
+  image = image_of(cart, sheet)
+  shelf = deck_area(sheet)
+  for at in 0..5 {
+    cell = deck.cell(shelf, at)
+    column = (at * (shelf.width - 1)).ceil_div(4)
+    expect image.at(shelf.x + column, shelf.bottom() + 20) == image.at(cell.x + 13, cell.y + 100)
+  }
+}
+
 test "the legend names the whole cart's first and last picks" {
   (picks, first, last) = each(([20, 30, 10], "first: #10", "last: #30"), ([7; 3], "first: #7", ""))
   parts = List.filled_by(3, at => Part { name: "Part", grams: 1, shelf: at + 1, pick: picks[at] })
