@@ -75,7 +75,11 @@ fn save_sheets(loading: Plan, out: Path) -> Outcome {
   var outcome = Outcome {}
   for at, cart in loading.carts {
     invariant outcome.flagged == count_to_move(loading.carts[..at], loading.band)
+
+    // The earlier carts are all listed.
     invariant outcome.text == listing.of_carts(loading.carts[..at], loading.band)
+
+    // Their sheets are all saved.
     invariant every earlier in 0..at {
       has_saved(earlier + 1, loading.carts[earlier].shelves_mm.size)
     }
@@ -85,6 +89,8 @@ fn save_sheets(loading: Plan, out: Path) -> Outcome {
       invariant outcome.flagged
         == count_to_move(loading.carts[..at], loading.band)
           + cart_sheets[..done].sum(each => each.flag_count())
+
+      // Saving this cart's sheets doesn't undo that.
       invariant every earlier in 0..at {
         has_saved(earlier + 1, loading.carts[earlier].shelves_mm.size)
       }
