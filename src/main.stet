@@ -18,7 +18,10 @@ claim before folder.prepare(_, _) { plan.parse returned _ }
 claim never uses files except [files.read, folder.prepare, folder.save_sheet]
 
 // No sheet is saved beside an earlier plan's, and none is removed once this run has saved it.
-claim before folder.save_sheet(_, _, _, _) { folder.prepare returned _ }
+claim before folder.save_sheet(out, _, _, _) {
+  any folder.prepare(prepared, _) returned _ { prepared == out }
+}
+
 claim before folder.prepare(_, _) { not folder.save_sheet called }
 
 // Saves a picture of each cart shelf, and lists the parts over 5 kg that are outside the
@@ -128,6 +131,7 @@ fn run(options: Options) -> u8 {
   }
 
   claim before io.with_stdout(_) { save_sheets returned _ }
+  claim never uses Stdout except [io.with_stdout]
 
   source = read_source(options.plan_file.path()) catch e { fail Failure.bad_input("{e}") }
   loading = plan.parse(source.bytes) catch e { fail Failure.bad_input(e.message) }
