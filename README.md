@@ -11,7 +11,7 @@ That saves `cart-1-shelf-1.ppm` to `cart-1-shelf-4.ppm`, and lists three parts t
 
 On a sheet, parts run from pale yellow for the cart's first pick to dark blue for its last. The shelf is amber below the waist, green within the band and violet above the shoulder. Flagged parts are outlined in red, and listed at the foot.
 
-The exit code is 0 if nothing is flagged, 1 if something is, 2 for a bad plan or command line, and 3 if the output couldn't be saved.
+The exit code is 0 if nothing is flagged, 1 if something is, 2 for a bad plan or command line, and 3 if the output couldn't be saved. As with other commands, a closed pipe ends it with 141.
 
 A run replaces **all** files named `cart-N-shelf-M.ppm` in the folder, so give each plan its own folder if you want to keep its sheets.
 
@@ -25,11 +25,28 @@ A plan is a JSON file, or `-` for standard input:
 Every field is required, and numbers are whole. Heights are millimeters above the floor. `shelf` counts from 1 along `shelves_mm`, and a cart's parts are picked in rising order of `pick`.
 
 ## What's proved, and what's tested
-These are proved of the contents that are worked out for each cart's sheets:
+The proofs start from the plan as it's decoded from JSON, and are about runs that don't crash.
+
+**Proved of the plan:** it's used just as it was decoded, and it's refused if, and only if, a part is on a shelf that its cart lacks. The folder isn't touched until the plan is accepted.
+
+**Proved of the contents that are worked out for each sheet:**
 - A part is flagged if, and only if, it's over 5000 g and its shelf is outside the band.
-- Each shelf has one sheet, which has just that shelf's parts, each as often as the plan lists it. No part is left off.
+- Each shelf has one sheet, with the shelf's own height and zone. It has just that shelf's parts, in pick order, each as often as the plan lists it. No part is left off.
 - Within a cart, a later pick never gets a place on the color ramp before an earlier pick's.
 
-It's also proved that a plan is never accepted with a part on a shelf that its cart lacks.
+**Proved of a run that saves its sheets and prints its list:**
+- The list is, byte for byte, what src/listing.stet works out from the plan. Every part over 5000 g outside the band has a FLAGGED line under its own shelf, and no other part does. The advice names just the shelves within the band, and the total is the number of those parts.
+- The exit code is 1 if the plan has such a part, and 0 if it has none.
+- Every shelf's picture is saved under that shelf's file name, and is drawn from that shelf's contents.
 
-The rest is only tested: reading the JSON, the even spacing of picks, the ramp's colors (at every step), drawing the sheets, the printed list, the exit codes, and saving and replacing files. That nothing is drawn off the edge of a sheet is checked as it's drawn.
+**Proved of any run:** no list is printed until every sheet is saved, and a plan that can't be read, saved or listed exits with 2 or 3. Only files with a sheet's name are removed, and that comes before any is saved.
+
+**The proofs stop at the drawing, which is only tested.** The tests read the saved pixels back: the boxes' colors and red outlines, the ramp's colors at every step, the zones' tints on the shelf and in the side view, and the words on the boxes, heading, badge, legend, side view and foot. test/large.py reads the box of each of 1,800 parts from the built program's sheets. No test looks at the shadows or the boxes' tops and sides. That nothing is drawn off the edge of a sheet is checked as it's drawn.
+
+These are only tested too:
+- reading the plan's file and its JSON, and refusing its other mistakes
+- the even spacing of picks along the ramp
+- the command line, and that the sheets go in the folder that it names
+- that a sound plan gets through to the end, and which failure exits with 2 and which with 3
+- that all the old sheets are removed, and that the plan's own file never is
+- what's left after a kill, a power cut or a failing disk, and that two runs take turns
