@@ -132,6 +132,7 @@ fn run(options: Options) -> u8 {
 
   claim before io.with_stdout(_) { save_sheets returned _ }
   claim never uses Stdout except [io.with_stdout]
+  claim if succeeds { io.with_stdout never failed }
 
   source = read_source(options.plan_file.path()) catch e { fail Failure.bad_input("{e}") }
   loading = plan.parse(source.bytes) catch e { fail Failure.bad_input(e.message) }
