@@ -25,6 +25,12 @@ test "accents are dropped, and other characters become a box" {
   expect glyphs("軸\n") == "\u{7f}\u{7f}".bytes
 }
 
+test "a power, a fraction or a struck-out sign isn't drawn as something that it's not" {
+  expect glyphs("Filter 10⁶") == "Filter 10\u{7f}".bytes
+  expect glyphs("Hose 1½ in") == "Hose 1\u{7f} in".bytes
+  expect glyphs(each("≠ M8", "=\u{338} M8")) == "\u{7f} M8".bytes
+}
+
 test "a name is broken at spaces, and loses its middle if it's still too long" {
   expect wrap("Brake disc left", 10, 3) == ["Brake disc", "left"]
   expect wrap("ABCDEFGHIJKLM", 10, 3) == ["ABCDEFGHIJ", "KLM"]
