@@ -31,6 +31,34 @@ test "a power, a fraction or a struck-out sign isn't drawn as something that it'
   expect glyphs(each("≠ M8", "=\u{338} M8")) == "\u{7f} M8".bytes
 }
 
+test "another way to write a letter, a digit or a space is drawn as the plain one" {
+  expect glyphs("Ｍ８－１\u{a0}ﬁn Ku\u{308}hler") == "M8-1 fin Kuhler".bytes
+}
+
+// Whether someone who reads `drawn` in place of `char` would take it for the same thing.
+fn means_the_same(char: Char, drawn: [u8]) -> Bool {
+  if unicode.digit_value(char) is some(digit) { return drawn == "{digit}".bytes }
+  if unicode.is_letter(char) {
+    return not drawn.is_empty() and drawn.all(c => c.is_letter())
+  }
+
+  if char.is_space() { return drawn == " ".bytes }
+  if char is '！'..='～' { return drawn == [u8(Int(char) - 0xfee0)] }
+  if char is '\u{300}'..='\u{36f}' { return drawn.is_empty() }
+  drawn == unicode.nfc("{char}").bytes
+}
+
+test "every character of Unicode is drawn as what it means, or as one box" {
+  var misdrawn = ""
+  for code in 0..=0x10ffff {
+    char = Char.of(u32(code)) else continue
+    drawn = glyphs("{char}")
+    if drawn != [other_glyph] and not means_the_same(char, drawn) { misdrawn.push_char(char) }
+  }
+
+  expect misdrawn.char_list().first_items(20) == []
+}
+
 test "a name is broken at spaces, and loses its middle if it's still too long" {
   expect wrap("Brake disc left", 10, 3) == ["Brake disc", "left"]
   expect wrap("ABCDEFGHIJKLM", 10, 3) == ["ABCDEFGHIJ", "KLM"]
