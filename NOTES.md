@@ -21,4 +21,4 @@
 - A negative weight or height, a waist that isn't below the shoulder, and an unknown or repeated field are all mistakes. A refused plan leaves the folder as it was.
 - A plan whose own file is one of the folder's `cart-N-shelf-M.ppm` is refused, whether it's named or redirected with `<`.
 - Old sheets are removed before any new one is saved, so a run that fails may leave too few sheets, but never those of two plans. The list is only printed once every sheet is saved. Runs into one folder take turns.
-- Sheets draw only ASCII: accents are dropped, other characters become a box, and a name that's too long loses its middle. The printed list has names in full.
+- Sheets draw only ASCII. Accents are dropped, and ligatures, full-width characters and other kinds of space are drawn as the plain ones. Any other character, such as ß, ² or ½, becomes one box. A name that's too long loses its middle. The printed list has names in full.

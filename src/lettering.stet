@@ -14,14 +14,34 @@ const other_glyph = 0x7f
 pub const cell_width = 6
 pub const cell_height = 9
 
-// Accents are dropped, so that a name such as Kühler can still be read.
+fn is_accent(char: Char) -> Bool { char is '\u{300}'..='\u{36f}' }
+
+// Returns the character in ASCII, if it means the same there. Kühler can be read as Kuhler, but
+// 10⁶ isn't 106, and ≠ isn't =.
+fn plain_form(char: Char) -> List<u8>? {
+  if char is ' '..='~' { return [u8(Int(char))] }
+
+  var plain = List<u8>()
+  for piece in unicode.nfkd("{char}").chars {
+    if piece is ' '..='~' {
+      plain.push(u8(Int(piece)))
+    } else if not is_accent(piece) {
+      return none
+    }
+  }
+
+  if unicode.is_letter(char) and plain.all(byte => byte.is_letter()) { return plain }
+  is_full_width = char is '！'..='～'
+  if is_full_width or unicode.is_digit(char) or char.is_space() { plain } else { none }
+}
+
 fn glyphs(text: Str) -> List<u8> {
   var result = List<u8>()
-  for char in unicode.nfkd(text).chars {
-    if char is ' '..='~' {
-      result.push(u8(Int(char)))
-    } else if char is not '\u{300}'..='\u{36f}' {
-      result.push(other_glyph)
+  for char in text.chars {
+    if not is_accent(char) {
+      result.extend(plain_form(char) else [other_glyph])
+    } else if result.last() is some(base) and not base.is_letter() {
+      result[result.size - 1] = other_glyph  // Only a letter can do without its mark.
     }
   }
 
