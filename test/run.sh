@@ -35,6 +35,13 @@ expect_exit 2 "$PROGRAM" - sheets < sheets/cart-1-shelf-1.ppm
 expect_text err "the plan has a sheet's name"
 cmp plan.json sheets/cart-1-shelf-1.ppm
 
+# An old sheet that's a link out of the folder is replaced, and what it led to is kept.
+echo approved > archived.ppm
+ln -sf ../archived.ppm sheets/cart-1-shelf-1.ppm
+expect_exit 1 "$PROGRAM" - sheets < plan.json
+[ "$(head -n 1 sheets/cart-1-shelf-1.ppm)" = P6 ]
+[ "$(cat archived.ppm)" = approved ]
+
 if [ -w /dev/full ]; then
   expect_exit 3 sh -c '"$PROGRAM" plan.json sheets > /dev/full'
   expect_text err 'the list is incomplete'
