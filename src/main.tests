@@ -1,4 +1,5 @@
 // These tests run the real main on a simulated machine.
+import file_details
 import json
 import server/scenarios {
   CommandResult, check_concurrent, main_host, read_file, read_file_bytes, run_command, write_file,
@@ -94,6 +95,32 @@ test "a refused plan leaves the folder as it was" with scenarios {
     }
 
     expect read_file("cart-1-shelf-1.ppm") == safe_plan
+  })
+}
+
+test "a link with a sheet's name is replaced like any old sheet, wherever it leads" with scenarios {
+  target: Path = each("../theirs", "mine", "plan.json", "missing", "cart-1-shelf-2.ppm", ".", "..")
+  (shelf, command) = (each(2, 3), each("out/plan.json out", "- out"))
+  with_tool(() => {
+    complete = run_command("safe.json out")
+    wanted = saved_sheets()
+    others = ["theirs", "out/mine", "out/plan.json"]
+    for name in others { write_file(name, safe_plan) }
+    io.remove("out/cart-1-shelf-{shelf}.ppm")
+    file_details.make_symlink(target, "out/cart-1-shelf-{shelf}.ppm")
+
+    expect run_command(command, input: safe_plan) == complete
+    expect saved_sheets() == wanted and not io.list_names("out").has("cart-1-shelf-3.ppm")
+    for name in others { expect read_file(name) == safe_plan }
+  })
+}
+
+test "a plan that's one of the sheets is kept, even if it's named by way of a link" with scenarios {
+  with_tool(() => {
+    write_file("out/cart-2-shelf-1.ppm", safe_plan)
+    file_details.make_symlink("out/cart-2-shelf-1.ppm", "link.json")
+    expect run_command("link.json out").exit_code == 2
+    expect read_file("out/cart-2-shelf-1.ppm") == safe_plan
   })
 }
 
