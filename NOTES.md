@@ -19,6 +19,7 @@
 - An empty shelf gets a sheet too.
 - Shelves may be listed in any order, and names may repeat. N in a file's name is the cart's place in the plan.
 - A negative weight or height, a waist that isn't below the shoulder, and an unknown or repeated field are all mistakes. A refused plan leaves the folder as it was.
-- A plan whose own file is one of the folder's `cart-N-shelf-M.ppm` is refused, whether it's named or redirected with `<`.
+- A plan whose own file is one of the folder's `cart-N-shelf-M.ppm` is refused, whether it's named or redirected with `<`. One that comes through a pipe or `<>` can't be recognized.
+- An old sheet that's a link is removed like any other, and what it leads to is left alone.
 - Old sheets are removed before any new one is saved, so a run that fails may leave too few sheets, but never those of two plans. The list is only printed once every sheet is saved. Runs into one folder take turns.
 - Sheets draw only ASCII. Accents are dropped, and ligatures, full-width characters and other kinds of space are drawn as the plain ones. Any other character, such as ß, ² or ½, becomes one box. A name that's too long loses its middle. The printed list has names in full.

@@ -35,6 +35,12 @@ fn is_sheet_name(name: Str) -> Bool {
   cart_number >= 1 and shelf >= 1 and name == sheet_name(cart_number, shelf)
 }
 
+// Links aren't followed, since removing one leaves its target alone.
+fn is_among(file: io.Stat, folder: Path, names: [Text]) -> Bool {
+  opened = io.Folder.open_to_read(folder)
+  names.any(name => opened.stat(name) is some(entry) and entry.is_same_file(file))
+}
+
 // Makes the folder and removes an earlier run's sheets, since one of a shelf that's gone would
 // show its parts a second time. That comes before any save, so that a run that's cut short can't
 // leave a mix of two plans. Other runs wait until the lock is dropped.
@@ -51,12 +57,7 @@ pub fn prepare(folder: Path, plan_file: io.Stat?) -> io.Lock {
   io.make_folders(folder)
   lock = io.lock("{folder}/")
   old_sheets = io.list_names(folder).filter(name => is_sheet_name(name))
-  if plan_file is some(input)
-      and old_sheets.any(
-        name => io.stat(path_of(folder, name)) is some(sheet) and sheet.is_same_file(input)
-      ) {
-    fail HoldsPlan {}
-  }
+  if plan_file is some(input) and is_among(input, folder, old_sheets) { fail HoldsPlan {} }
 
   for name in old_sheets { io.remove(path_of(folder, name)) }
   lock
