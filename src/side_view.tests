@@ -66,3 +66,9 @@ test "each shelf has the plan's number for it, and the sheet's own is the one th
   expect image.lines_in(Rect { x: 173, y: 4, width: 24, height: marked - 16 }) == ["2", "1", "4"]
   expect image.lines_in(Rect { x: 173, y: marked - 10, width: 24, height: 20 }) == ["3"]
 }
+
+test "the numbers of shelves that are close together aren't drawn over each other" {
+  image = view_of([1710, 1000, each(1000, 1040), 100], 4)
+  above_marked = Rect { x: 173, y: 4, width: 24, height: marked_row(image) - 16 }
+  expect image.lines_in(above_marked) == ["1", "2"]
+}
