@@ -72,3 +72,44 @@ test "the numbers of shelves that are close together aren't drawn over each othe
   above_marked = Rect { x: 173, y: 4, width: 24, height: marked_row(image) - 16 }
   expect image.lines_in(above_marked) == ["1", "2"]
 }
+
+type Rise = Int where 0 <= it <= 342
+type Rises = List<Rise> where it.size <= 15
+
+// The rows of each mark beside the cart, other than the tag of the sheet's own shelf.
+fn marks_in(image: Image) -> List<Rect> {
+  var marks = List<Rect>()
+  for y in 2..height - 2 {
+    pixels = List.filled_by(24, x => image.at(173 + x, y))
+    if not pixels.any(pixel => 50 < pixel[0] < 120) { continue }
+    if edit marks.last() is some(mark) and mark.bottom() == y {
+      mark.height += 1
+    } else {
+      marks.push(Rect { x: 173, y, width: 24, height: 1 })
+    }
+  }
+
+  marks
+}
+
+test "any cart's numbers are whole and level with their shelves, and only crowded ones are missing" (
+  rises: Rises,
+  own: u8,
+) {
+  // As above, the floor is row 390 and each row is 5 mm.
+  shelves_mm: List<Millimeters> = rises.map(rise => Millimeters(rise * 5)) + [1710]
+  rows = shelves_mm.map(millimeters => 390 - millimeters / 5)
+  own_shelf = Int(own) % rows.size + 1
+  image = view_of(shelves_mm, own_shelf)
+  tag = Rect { x: 173, y: rows[own_shelf - 1] - 10, width: 24, height: 20 }
+  expect image.lines_in(tag) == ["{own_shelf}"]
+
+  var numbered_rows: List<Int> = [rows[own_shelf - 1]]
+  for mark in marks_in(image) {
+    shelf = image.lines_in(mark).join("\n").to_int() else 0
+    expect mark.height == 14 and rows.get(shelf - 1) == mark.y + 7
+    numbered_rows.push(mark.y + 7)
+  }
+
+  expect rows.all(row => numbered_rows.any(numbered => (row - numbered).abs() < 20))
+}
