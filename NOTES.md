@@ -17,6 +17,7 @@
 - On a cart with over 100 different picks, neighboring picks may share a color.
 - A sheet shows parts in pick order, four to a row, since a plan doesn't say where on the shelf they stand. Ties keep the plan's order.
 - An empty shelf gets a sheet too.
+- Where shelves are too close for all their numbers to fit in the side view, the sheet's own shelf keeps its number, and then those that come first in the plan.
 - Shelves may be listed in any order, and names may repeat. N in a file's name is the cart's place in the plan.
 - A negative weight or height, a waist that isn't below the shoulder, and an unknown or repeated field are all mistakes. A refused plan leaves the folder as it was.
 - A plan whose own file is one of the folder's `cart-N-shelf-M.ppm` is refused, whether it's named or redirected with `<`. One that comes through a pipe or `<>` can't be recognized.

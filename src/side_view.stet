@@ -13,6 +13,10 @@ const headroom = 48
 const floor_depth = 46  // Room for the wheels and the waist's label, even at 0 mm.
 const post_width = 4
 
+// How near a shelf's number may be to another, and to the tag, from middle to middle.
+const number_spacing = 16
+const tag_spacing = 20
+
 // Turns heights into rows of pixels.
 data Scale { area: Rect, tallest: Millimeters }
 
@@ -30,13 +34,8 @@ pub fn draw(edit canvas: Canvas, cart: Cart, band: Band, sheet: Sheet, area: Rec
   top = scale.row(top_shelf) - 14
   frame = Rect { x: area.x + 112, y: top, width: 60, height: area.bottom() - 20 - top }
   draw_frame(edit canvas, frame)
-  for at, shelf_height in cart.shelves_mm {
-    if at + 1 != sheet.shelf {
-      draw_shelf(edit canvas, frame, scale.row(shelf_height), at + 1)
-    }
-  }
-
-  draw_current_shelf(edit canvas, frame, scale.row(sheet.height), sheet.shelf)
+  rows = cart.shelves_mm.map(shelf_height => scale.row(shelf_height))
+  draw_shelves(edit canvas, frame, rows, sheet.shelf)
   canvas.outline(area, 2, faint_ink)
 }
 
@@ -70,9 +69,20 @@ fn draw_frame(edit canvas: Canvas, frame: Rect) {
   }
 }
 
-fn draw_shelf(edit canvas: Canvas, frame: Rect, row: Int, shelf: Int) {
-  canvas.fill(Rect { ..frame, y: row - 2, height: 4 }, faint_ink)
-  write(edit canvas, "{shelf}", number_area(frame, row), faint_ink, :center)
+// A number is left out if it would run into the current shelf's tag, or into an earlier number.
+fn draw_shelves(edit canvas: Canvas, frame: Rect, rows: [Int], current: Int) {
+  current_row = rows[current - 1]
+  var numbered_rows = List<Int>()
+  for at, row in rows {
+    canvas.fill(Rect { ..frame, y: row - 2, height: 4 }, faint_ink)
+    if (row - current_row).abs() >= tag_spacing
+        and numbered_rows.all(other => (row - other).abs() >= number_spacing) {
+      write(edit canvas, "{at + 1}", number_area(frame, row), faint_ink, :center)
+      numbered_rows.push(row)
+    }
+  }
+
+  draw_current_shelf(edit canvas, frame, current_row, current)
 }
 
 fn draw_current_shelf(edit canvas: Canvas, frame: Rect, row: Int, shelf: Int) {
