@@ -20,6 +20,16 @@ test "every character has a glyph of its own" {
   expect Set.of(List.filled_by(96, at => dots(u8(at + ' ')))).size == 96
 }
 
+test "the box for other characters differs from every glyph in over a third of its 35 dots" {
+  box = dots(other_glyph)
+  look_alikes = List.filled_by(95, at => u8(at + ' ')).filter(glyph => {
+    shape = dots(glyph)
+    List.filled_by(box.size, at => shape[at] != box[at]).count(differs => differs) <= 35 / 3
+  })
+
+  expect look_alikes.utf8_lossy() == ""
+}
+
 test "accents are dropped, and other characters become a box" {
   expect glyphs("Kühler é") == "Kuhler e".bytes
   expect glyphs("軸\n") == "\u{7f}\u{7f}".bytes
