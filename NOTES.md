@@ -23,4 +23,4 @@
 - A plan whose own file is one of the folder's `cart-N-shelf-M.ppm` is refused, whether it's named or redirected with `<`. One that comes through a pipe or `<>` can't be recognized.
 - An old sheet that's a link is removed like any other, and what it leads to is left alone.
 - Old sheets are removed before any new one is saved, so a run that fails may leave too few sheets, but never those of two plans. The list is only printed once every sheet is saved. Runs into one folder take turns.
-- Sheets draw only ASCII. Accents are dropped, and ligatures, full-width characters and other kinds of space are drawn as the plain ones. Any other character, such as ß, ² or ½, becomes one box. A name that's too long loses its middle. The printed list has names in full.
+- Sheets draw only ASCII. Accents are dropped, and ligatures, full-width characters and other kinds of space are drawn as the plain ones. Any other character, such as ß, ² or ½, becomes one solid box. A name that's too long loses its middle. The printed list has names in full.
