@@ -7,14 +7,19 @@ pub data HoldsPlan {}
 // Carts go by their place in the plan, since their names may repeat or be unfit for a file.
 pub fn sheet_name(cart_number: Int, shelf: Int) -> Text { "cart-{cart_number}-shelf-{shelf}.ppm" }
 
-fn path_of(folder: Path, name: Str) -> Path { "{folder}/{name}" }
+fn path_of(folder: Path, name: Str) -> Path {
+  claim if result.is_valid() { result.bytes.ends_with(name) }
+
+  "{folder}/{name}"
+}
 
 pub fn save_sheet(folder: Path, cart_number: Int, shelf: Int, ppm: [u8]) {
   claim before io.save(path, contents, _) {
-    path == path_of(folder, sheet_name(cart_number, shelf)) and contents == ppm
+    path == path_of(folder, "cart-{cart_number}-shelf-{shelf}.ppm") and contents == ppm
   }
 
   claim if succeeds { io.save returned _ }
+  claim never uses files except [io.save]
 
   io.save(path_of(folder, sheet_name(cart_number, shelf)), ppm)
 }
@@ -23,7 +28,9 @@ pub fn save_sheet(folder: Path, cart_number: Int, shelf: Int, ppm: [u8]) {
 fn is_sheet_name(name: Str) -> Bool {
   claim if result {
     any cart_number: Int {
-      any shelf: Int { name == sheet_name(cart_number, shelf) }
+      any shelf: Int {
+        cart_number >= 1 and shelf >= 1 and name == "cart-{cart_number}-shelf-{shelf}.ppm"
+      }
     }
   }
 
