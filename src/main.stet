@@ -125,6 +125,15 @@ fn run(options: Options) -> u8 {
     }
   }
 
+  // It's the named plan that's parsed, and the named folder that's cleared.
+  claim before plan.parse(bytes) {
+    any read_source(path) returned source {
+      path == options.plan_file.path() and bytes == source.bytes
+    }
+  }
+
+  claim before folder.prepare(out, _) { out == options.out.path() }
+
   // A run that can't save every sheet prints no list.
   claim before save_sheets(loading, _) {
     any plan.parse(_) returned parsed { loading == parsed }
@@ -158,6 +167,11 @@ fn report_error(exit_code: u8, message: Str) -> u8 {
 }
 
 fn main() -> u8 {
+  claim cli.read<Options> called
+  claim before run(given) {
+    any cli.read<Options>(_) returned options { given == options }
+  }
+
   // Once the command line is accepted, 0 and 1 are verdicts on the plan, and never mean a failure.
   claim if cli.read<Options> returned _ { run.calls.size == 1 }
   claim if run returned _ {
