@@ -14,6 +14,7 @@ pub type PickOrder { pub readonly picks: List<Int> }
 
 pub fn PickOrder.of(take picks: List<Int>) -> PickOrder {
   claim every pick in old picks { result.picks.has(pick) }
+  claim every pick in result.picks { (old picks).has(pick) }
 
   picks.sort()
   picks.dedup()

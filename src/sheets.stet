@@ -37,6 +37,12 @@ pub spec fn Sheet.shows(self, cart: Cart, band: Band, shelf: Int) -> Bool {
     and every tile in @tiles { tile.is_flagged == must_move(tile.part, cart, band) }
 }
 
+// The cart's first pick starts the ramp, and its last one ends it, if that's a different pick.
+spec fn ends_are_kept(cart: Cart, pick: Int, step: Int) -> Bool {
+  if cart.parts.all(part => pick <= part.pick) { return step == 0 }
+  step == ramp.last_step or cart.parts.any(part => pick < part.pick)
+}
+
 // Returns a sheet for every shelf, even an empty one.
 pub fn for_cart(cart: Cart, band: Band) -> List<Sheet> {
   proved require cart.has_a_shelf_for_every_part()
@@ -76,6 +82,10 @@ pub fn for_cart(cart: Cart, band: Band) -> List<Sheet> {
     }
   }
 
+  claim every sheet in result {
+    every tile in sheet.tiles { ends_are_kept(cart, tile.part.pick, tile.step) }
+  }
+
   order = pick_order(cart)
   prove every a in order.picks {
     every b in order.picks {
@@ -107,6 +117,9 @@ proof fn flags_add_up(cart: Cart, band: Band, first_sheets: [Sheet]) {
 
 pub fn pick_order(cart: Cart) -> PickOrder {
   claim every part in cart.parts { result.picks.has(part.pick) }
+  claim every pick in result.picks {
+    any part in cart.parts { part.pick == pick }
+  }
 
   PickOrder.of(cart.parts.map(part => part.pick))
 }
