@@ -97,6 +97,50 @@ test "a shelf is amber below the band, green within it and violet above it" {
   expect strongest_channels == [0, 1, 2]
 }
 
+test "a box has a lighter top and a darker side, and casts a shadow on the shelf" {
+  cart = cart_with(1000, List.filled(5, 1))
+  sheet = sheets.for_cart(cart, band)[0]
+  image = image_of(cart, sheet)
+  bare_shelf = only_image(cart_with(1000, []))
+  for at in 0..5 {
+    Rect { x, y, .. } = deck.cell(deck_area(sheet), at)
+    front = image.brightness(x + 13, y + 100)
+    expect image.brightness(x + 100, y + 35) > front
+    expect image.brightness(x + 200, y + 100) < front
+    expect image.at(x + 100, y + 35) != bare_shelf.at(x + 100, y + 35)
+    expect image.brightness(x + 200, y + 100) < bare_shelf.brightness(x + 200, y + 100) - 20
+    expect image.brightness(x + 100, y + 168) < bare_shelf.brightness(x + 100, y + 168) - 20
+  }
+}
+
+test "a shelf gets lighter from back to front, and its edge gets darker going down" {
+  cart = cart_with(each(0, 1000, 2000), [])
+  sheet = sheets.for_cart(cart, band)[0]
+  image = image_of(cart, sheet)
+  shelf = deck_area(sheet)
+  [rim, back, middle, front, edge, lower_edge] = [3, 20, 200, 390, 404, 432].map(
+    down => image.brightness(shelf.x + 100, shelf.y + down)
+  ) else panic("six rows were read")
+
+  expect rim < back < middle < front
+  expect front > edge > lower_edge
+}
+
+// The claims take it for granted that drawing returns.
+test "any part, band and cart can be drawn, with red just if the part has to move" (
+  any_band: Band,
+  name: Text,
+  shelves_mm: List<plan.Millimeters>,
+  part: Part,
+  last: plan.Millimeters,
+) {
+  shelf = shelves_mm.size + 1
+  cart = Cart { name, shelves_mm: shelves_mm + [last], parts: [Part { ..part, shelf }] }
+  image = Image.of(draw(cart, any_band, sheets.for_cart(cart, any_band)[shelf - 1]))
+  expect image.has_red()
+    == (part.grams > 5000 and not any_band.waist_mm <= last <= any_band.shoulder_mm)
+}
+
 test "the largest numbers and long names fit on a sheet" {
   name = "Wide name ".repeat(500)
   part = Part { name, grams: Int.max_value(), shelf: 1, pick: Int.min_value() }

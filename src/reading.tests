@@ -16,7 +16,7 @@ pub fn is_red(pixel: [u8]) -> Bool { pixel[0] > 180 and pixel[1] < 70 and pixel[
 
 pub fn Image.has_red(self) -> Bool { @bytes.chunks(3).any(pixel => is_red(pixel)) }
 
-fn Image.brightness(self, x: Int, y: Int) -> Int {
+pub fn Image.brightness(self, x: Int, y: Int) -> Int {
   at = 3 * (y * @width + x)
   (3 * Int(@bytes[at]) + 6 * Int(@bytes[at + 1]) + Int(@bytes[at + 2])) / 10
 }
