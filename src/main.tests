@@ -99,6 +99,7 @@ test "a refused plan leaves the folder as it was" with scenarios {
 }
 
 test "a link with a sheet's name is replaced like any old sheet, wherever it leads" with scenarios {
+  run_as_written()
   target: Path = each("../theirs", "mine", "plan.json", "missing", "cart-1-shelf-2.ppm", ".", "..")
   (shelf, command) = (each(2, 3), each("out/plan.json out", "- out"))
   with_tool(() => {
