@@ -92,14 +92,11 @@ fn marks_in(image: Image) -> List<Rect> {
   marks
 }
 
-test "any cart's numbers are whole and level with their shelves, and only crowded ones are missing" (
-  rises: Rises,
-  own: u8,
-) {
+fn check_numbers(rises: [Rise], own: Int) {
   // As above, the floor is row 390 and each row is 5 mm.
   shelves_mm: List<Millimeters> = rises.map(rise => Millimeters(rise * 5)) + [1710]
   rows = shelves_mm.map(millimeters => 390 - millimeters / 5)
-  own_shelf = Int(own) % rows.size + 1
+  own_shelf = own % rows.size + 1
   image = view_of(shelves_mm, own_shelf)
   tag = Rect { x: 173, y: rows[own_shelf - 1] - 10, width: 24, height: 20 }
   expect image.lines_in(tag) == ["{own_shelf}"]
@@ -112,4 +109,15 @@ test "any cart's numbers are whole and level with their shelves, and only crowde
   }
 
   expect rows.all(row => numbered_rows.any(numbered => (row - numbered).abs() < 20))
+}
+
+test "any cart's numbers are whole and level with their shelves, and only crowded ones are missing" (
+  rises: Rises,
+  own: u8,
+) {
+  check_numbers(rises, own)
+}
+
+test "so are those of two shelves that are any small distance apart" {
+  check_numbers([100, each(75..=125)], each(0..3))
 }
