@@ -25,14 +25,14 @@ A plan is a JSON file, or `-` for standard input:
 Every field is required, and numbers are whole. Heights are millimeters above the floor. `shelf` counts from 1 along `shelves_mm`, and a cart's parts are picked in rising order of `pick`.
 
 ## What's proved, and what's tested
-The proofs start from the plan as it's decoded from JSON, and are about runs that don't crash.
+The proofs start from the plan as it's decoded from JSON, and are about runs that don't crash, and that no signal or closed pipe ends.
 
 **Proved of the plan:** it's used just as it was decoded, and it's refused if, and only if, a part is on a shelf that its cart lacks. The folder isn't touched until the plan is accepted.
 
 **Proved of the contents that are worked out for each sheet:**
 - A part is flagged if, and only if, it's over 5000 g and its shelf is outside the band.
 - Each shelf has one sheet, with the shelf's own height and zone. It has just that shelf's parts, in pick order, each as often as the plan lists it. No part is left off.
-- Within a cart, a later pick never gets a place on the color ramp before an earlier pick's.
+- Within a cart, a later pick never gets a place on the color ramp before an earlier pick's. The first pick starts the ramp, and the last ends it, unless they're the same.
 
 **Proved of a run that saves its sheets and prints its list:**
 - The list is, byte for byte, what src/listing.stet works out from the plan. Every part over 5000 g outside the band has a FLAGGED line under its own shelf, and no other part does. The advice names just the shelves within the band, and the total is the number of those parts.
@@ -41,12 +41,12 @@ The proofs start from the plan as it's decoded from JSON, and are about runs tha
 
 **Proved of any run:** no list is printed until every sheet is saved, and a plan that can't be read, saved or listed exits with 2 or 3. Only files with a sheet's name are removed, and that comes before any is saved.
 
-**The proofs stop at the drawing, which is only tested.** The tests read the saved pixels back: the boxes' colors and red outlines, the ramp's colors at every step, the zones' tints on the shelf and in the side view, and the words on the boxes, heading, badge, legend, side view and foot. test/large.py reads the box of each of 1,800 parts from the built program's sheets. No test looks at the shadows or the boxes' tops and sides. That nothing is drawn off the edge of a sheet is checked as it's drawn.
+**The proofs stop at the drawing, which is only tested.** The tests read the saved pixels back: the boxes' colors and red outlines, the ramp's colors at every step, the zones' tints on the shelf and in the side view, the shading of the shelf and the boxes, and the words on the boxes, heading, badge, legend, side view and foot. test/large.py reads the box of each of 1,800 parts from the built program's sheets. Every Unicode character is tried in the lettering. That nothing is drawn off the edge of a sheet is checked as it's drawn.
 
 These are only tested too:
 - reading the plan's file and its JSON, and refusing its other mistakes
 - the even spacing of picks along the ramp
-- the command line, and that the sheets go in the folder that it names
+- reading the command line, and joining the folder's path to a sheet's name
 - that a sound plan gets through to the end, and which failure exits with 2 and which with 3
-- that all the old sheets are removed, and that the plan's own file never is
+- that all the old sheets are removed, even links, and that the plan's own file never is
 - what's left after a kill, a power cut or a failing disk, and that two runs take turns
