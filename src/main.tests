@@ -98,6 +98,29 @@ test "a refused plan leaves the folder as it was" with scenarios {
   })
 }
 
+test "a plan with no carts, or a cart with no shelves, is refused and removes nothing"
+    with scenarios {
+  (carts, message) = each(
+    ("", "the plan has no carts"),
+    (`{"name": "A", "shelves_mm": [], "parts": []}`, "cart A has no shelves (it's cart 1 of 1)"),
+    (
+      `{"name": "A", "shelves_mm": [1000], "parts": [{"name": "Hub", "grams": 6000, "shelf": 1, `
+        + `"pick": 1}]}, {"name": "Spare", "shelves_mm": [], "parts": []}`,
+      "cart Spare has no shelves (it's cart 2 of 2)",
+    ),
+  )
+
+  input = `{"band": {"waist_mm": 900, "shoulder_mm": 1400}, "carts": [` + carts + "]}"
+  refusal = CommandResult { exit_code: 2, stderr: "cart-sheets: {message}\n" }
+  with_tool(() => {
+    write_file("out/cart-1-shelf-1.ppm", "earlier")
+    expect run_command("- out", input: input) == refusal
+    expect io.list_names("out") == ["cart-1-shelf-1.ppm"]
+    expect read_file("out/cart-1-shelf-1.ppm") == "earlier"
+    expect run_command("- new", input: input) == refusal and not io.exists("new")
+  })
+}
+
 test "a link with a sheet's name is replaced like any old sheet, wherever it leads" with scenarios {
   run_as_written()
   target: Path = each("../theirs", "mine", "plan.json", "missing", "cart-1-shelf-2.ppm", ".", "..")
