@@ -125,6 +125,9 @@ fn run(options: Options) -> u8 {
     }
   }
 
+  // There's no verdict unless a shelf was looked at.
+  claim if succeeds { folder.save_sheet returned _ }
+
   // It's the named plan that's parsed, and the named folder that's cleared.
   claim before plan.parse(bytes) {
     any read_source(path) returned source {
