@@ -22,12 +22,12 @@ A plan is a JSON file, or `-` for standard input:
      "carts": [{"name": "A", "shelves_mm": [300, 1000],
        "parts": [{"name": "Hub", "grams": 6000, "shelf": 1, "pick": 1}]}]}
 
-Every field is required, and numbers are whole. Heights are millimeters above the floor. `shelf` counts from 1 along `shelves_mm`, and a cart's parts are picked in rising order of `pick`.
+Every field is required, and numbers are whole. A plan needs at least one cart, and each cart at least one shelf. Heights are millimeters above the floor. `shelf` counts from 1 along `shelves_mm`, and a cart's parts are picked in rising order of `pick`.
 
 ## What's proved, and what's tested
 The proofs start from the plan as it's decoded from JSON, and are about runs that don't crash, and that no signal or closed pipe ends.
 
-**Proved of the plan:** it's used just as it was decoded, and it's refused if, and only if, a part is on a shelf that its cart lacks. The folder isn't touched until the plan is accepted.
+**Proved of the plan:** it's used just as it was decoded, and it's refused if, and only if, it has no carts, a cart has no shelves, or a part is on a shelf that its cart lacks. The folder isn't touched until the plan is accepted.
 
 **Proved of the contents that are worked out for each sheet:**
 - A part is flagged if, and only if, it's over 5000 g and its shelf is outside the band.
@@ -37,7 +37,7 @@ The proofs start from the plan as it's decoded from JSON, and are about runs tha
 **Proved of a run that saves its sheets and prints its list:**
 - The list is, byte for byte, what src/listing.stet works out from the plan. Every part over 5000 g outside the band has a FLAGGED line under its own shelf, and no other part does. The advice names just the shelves within the band, and the total is the number of those parts.
 - The exit code is 1 if the plan has such a part, and 0 if it has none.
-- Every shelf's picture is saved under that shelf's file name, and is drawn from that shelf's contents.
+- Every shelf's picture is saved under that shelf's file name, and is drawn from that shelf's contents. There's at least one.
 
 **Proved of any run:** no list is printed until every sheet is saved, and a plan that can't be read, saved or listed exits with 2 or 3. Only files with a sheet's name are removed, and that comes before any is saved.
 

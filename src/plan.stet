@@ -25,6 +25,13 @@ pub spec fn Cart.has_a_shelf_for_every_part(self) -> Bool {
   every part in @parts { 1 <= part.shelf <= @shelves_mm.size }
 }
 
+// There's something to check in every cart, and a place for every part.
+pub spec fn Plan.is_sound(self) -> Bool {
+  @carts.size > 0 and every cart in @carts {
+    cart.shelves_mm.size > 0 and cart.has_a_shelf_for_every_part()
+  }
+}
+
 // Ties keep the plan's order.
 pub spec fn Cart.shelf_in_pick_order(self, shelf: Int) -> [Part] {
   claim is_permutation(result, @parts.filter(part => part.shelf == shelf))
@@ -34,22 +41,28 @@ pub spec fn Cart.shelf_in_pick_order(self, shelf: Int) -> [Part] {
 
 // Unknown fields are refused, since a misspelled or made-up one would otherwise be ignored.
 pub fn parse(source: [u8]) -> Plan {
-  claim if succeeds {
-    every cart in result.carts { cart.has_a_shelf_for_every_part() }
-  }
+  claim if succeeds { result.is_sound() }
 
-  // The plan is just what the JSON says, and only a part on a missing shelf is refused besides.
+  // The plan is just what the JSON says, and only one that isn't sound is refused besides.
   claim if succeeds {
     json.decode_strict<Plan>(source) returns written and result == written
   }
 
-  claim if json.decode_strict<Plan>(source) returns written {
-    succeeds == every cart in written.carts { cart.has_a_shelf_for_every_part() }
-  }
+  claim if json.decode_strict<Plan>(source) returns written { succeeds == written.is_sound() }
 
   plan = json.decode_strict<Plan>(source) catch e { fail Invalid { message: describe(e, source) } }
+  check_not_empty(plan.carts)
   for cart in plan.carts { check_shelves(cart) }
   plan
+}
+
+// The message gives the cart's place too, since names may repeat.
+fn check_not_empty(carts: [Cart]) {
+  if carts.is_empty() { fail Invalid { message: "the plan has no carts" } }
+  at = carts.find_where(cart => cart.shelves_mm.is_empty()) else return
+  fail Invalid {
+    message: "cart {carts[at].name} has no shelves (it's cart {at + 1} of {carts.size})",
+  }
 }
 
 fn check_shelves(cart: Cart) {

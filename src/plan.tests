@@ -22,8 +22,23 @@ test "a part on a shelf that the cart doesn't have is refused" {
     == "Hub is on shelf {shelf}, but cart A has 2 shelves"
 }
 
-test "any plan whose parts are on its shelves is read whole" (band: Band, carts: List<Cart>) {
-  var written = Plan { band, carts }
+test "the first cart with no shelves is named, even if a part is on a missing shelf too" {
+  Plan { band, carts } = parse(sample)
+  stray = Cart { ..carts[0], parts: [Part { ..carts[0].parts[0], shelf: 3 }] }
+  spare = Cart { name: "Spare", shelves_mm: [], parts: each([], carts[0].parts) }
+  plan = Plan { band, carts: [each(carts[0], stray), spare, Cart { ..spare, name: "Later" }] }
+  expect parse(json.encode(plan)) fails Invalid {
+    message: "cart Spare has no shelves (it's cart 2 of 3)",
+  }
+}
+
+test "a cart that has shelves and no parts is sound" {
+  written = Plan { ..parse(sample), carts: [Cart { name: "Spare", shelves_mm: [0], parts: [] }] }
+  expect parse(json.encode(written)) == written
+}
+
+test "any sound plan is read whole" (band: Band, carts: List<Cart>, last: Cart) {
+  var written = Plan { band, carts: carts + [last] }
   for edit cart in written.carts {
     cart.shelves_mm.push(0)
     for edit part in cart.parts { part.shelf = part.shelf.floor_mod(cart.shelves_mm.size) + 1 }
