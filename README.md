@@ -38,6 +38,7 @@ The proofs start from the plan as it's decoded from JSON, and are about runs tha
 - The list is, byte for byte, what src/listing.stet works out from the plan. Every part over 5000 g outside the band has a FLAGGED line under its own shelf, and no other part does. The advice names just the shelves within the band, and the total is the number of those parts.
 - The exit code is 1 if the plan has such a part, and 0 if it has none.
 - Every shelf's picture is saved under that shelf's file name, and is drawn from that shelf's contents. There's at least one.
+- Every old sheet that the folder lists, once it's locked, has been removed.
 
 **Proved of any run:** no list is printed until every sheet is saved, and a plan that can't be read, saved or listed exits with 2 or 3. Only files with a sheet's name are removed, and that comes before any is saved.
 
@@ -48,5 +49,6 @@ These are only tested too:
 - the even spacing of picks along the ramp
 - reading the command line, and joining the folder's path to a sheet's name
 - that a sound plan gets through to the end, and which failure exits with 2 and which with 3
-- that all the old sheets are removed, even links, and that the plan's own file never is
+- that an old sheet that's a link is removed, and not what it leads to
+- that the plan's own file is never removed
 - what's left after a kill, a power cut or a failing disk, and that two runs take turns

@@ -24,12 +24,20 @@ pub fn save_sheet(folder: Path, cart_number: Int, shelf: Int, ppm: [u8]) {
   io.save(path_of(folder, sheet_name(cart_number, shelf)), ppm)
 }
 
-// True only of the very names that `sheet_name` gives.
+// True of the very names that `sheet_name` gives, and of no others.
 fn is_sheet_name(name: Str) -> Bool {
   claim if result {
     any cart_number: Int {
       any shelf: Int {
         cart_number >= 1 and shelf >= 1 and name == "cart-{cart_number}-shelf-{shelf}.ppm"
+      }
+    }
+  }
+
+  claim every cart_number: Int {
+    every shelf: Int {
+      if cart_number >= 1 and shelf >= 1 and name == "cart-{cart_number}-shelf-{shelf}.ppm" {
+        result
       }
     }
   }
@@ -48,6 +56,10 @@ fn is_among(file: io.Stat, folder: Path, names: [Text]) -> Bool {
   names.any(name => opened.stat(name) is some(entry) and entry.is_same_file(file))
 }
 
+spec fn was_removed(folder: Path, name: Str) -> Bool {
+  any io.remove(path, _) returned _ { path == path_of(folder, name) }
+}
+
 // Makes the folder and removes an earlier run's sheets, since one of a shelf that's gone would
 // show its parts a second time. That comes before any save, so that a run that's cut short can't
 // leave a mix of two plans. Other runs wait until the lock is dropped.
@@ -59,6 +71,16 @@ pub fn prepare(folder: Path, plan_file: io.Stat?) -> io.Lock {
     }
   }
 
+  // Every sheet that's in the folder once it's locked is removed.
+  claim before io.list_names(listed) { listed == folder and io.lock returned _ }
+  claim if succeeds {
+    any io.list_names(_) returned names {
+      every name in names {
+        if is_sheet_name(name) { was_removed(folder, name) }
+      }
+    }
+  }
+
   claim never uses files except [files.read, io.make_folders, io.lock, io.remove]
 
   io.make_folders(folder)
@@ -66,7 +88,12 @@ pub fn prepare(folder: Path, plan_file: io.Stat?) -> io.Lock {
   old_sheets = io.list_names(folder).filter(name => is_sheet_name(name))
   if plan_file is some(input) and is_among(input, folder, old_sheets) { fail HoldsPlan {} }
 
-  for name in old_sheets { io.remove(path_of(folder, name)) }
+  for done, name in old_sheets {
+    invariant every earlier in old_sheets[..done] { was_removed(folder, earlier) }
+
+    io.remove(path_of(folder, name))
+  }
+
   lock
 }
 

@@ -85,6 +85,22 @@ test "an earlier plan's sheets are removed, and other files are kept" with scena
   })
 }
 
+test "only the new plan's sheets are left, however many the earlier one had" with scenarios {
+  run_as_written()
+  (carts, shelves) = each((3, 4), (101, 1), (1, 101))
+  with_tool(() => {
+    for cart in 1..=carts {
+      for shelf in 1..=shelves { write_file("out/cart-{cart}-shelf-{shelf}.ppm", "old") }
+    }
+
+    expect run_command("unsafe.json out") == run_command("unsafe.json new")
+    expect io.list_names("out") == ["cart-1-shelf-1.ppm", "cart-1-shelf-2.ppm"]
+    for name in io.list_names("out") {
+      expect read_file_bytes("out/{name}") == read_file_bytes("new/{name}")
+    }
+  })
+}
+
 test "a refused plan leaves the folder as it was" with scenarios {
   with_tool(() => {
     write_file("cart-1-shelf-1.ppm", safe_plan)
