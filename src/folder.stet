@@ -50,8 +50,20 @@ fn is_sheet_name(name: Str) -> Bool {
   cart_number >= 1 and shelf >= 1 and name == sheet_name(cart_number, shelf)
 }
 
+// The folder's entry with this name has been looked at, and it isn't `file`.
+spec fn was_told_apart(file: io.Stat, name: Str) -> Bool {
+  any io.Folder.stat(_, asked) returned found {
+    asked == name and not (found is some(entry) and entry.is_same_file(file))
+  }
+}
+
 // Links aren't followed, since removing one leaves its target alone.
 fn is_among(file: io.Stat, folder: Path, names: [Text]) -> Bool {
+  claim before io.Folder.open_to_read(path) { path == folder }
+  claim if succeeds and not result {
+    every name in names { was_told_apart(file, name) }
+  }
+
   opened = io.Folder.open_to_read(folder)
   names.any(name => opened.stat(name) is some(entry) and entry.is_same_file(file))
 }
@@ -77,6 +89,17 @@ pub fn prepare(folder: Path, plan_file: io.Stat?) -> io.Lock {
     any io.list_names(_) returned names {
       every name in names {
         if is_sheet_name(name) { was_removed(folder, name) }
+      }
+    }
+  }
+
+  // Nothing is removed until it's known that none of the sheets is the plan.
+  claim before io.remove(_, _) {
+    if plan_file is some(input) {
+      any io.list_names(_) returned names {
+        every name in names {
+          if is_sheet_name(name) { was_told_apart(input, name) }
+        }
       }
     }
   }

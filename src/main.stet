@@ -137,6 +137,11 @@ fn run(options: Options) -> u8 {
 
   claim before folder.prepare(out, _) { out == options.out.path() }
 
+  // It's the plan's own file that the clearing has to spare.
+  claim before folder.prepare(_, spared) {
+    any read_source(_) returned source { spared == source.file }
+  }
+
   // A run that can't save every sheet prints no list.
   claim before save_sheets(loading, _) {
     any plan.parse(_) returned parsed { loading == parsed }

@@ -155,6 +155,23 @@ test "a link with a sheet's name is replaced like any old sheet, wherever it lea
   })
 }
 
+test "a plan that's one of the sheets is kept, wherever it comes among them" with scenarios {
+  run_as_written()
+  count = each(3, 12)
+  at = each(0..count)
+  names = List.filled_by(count, index => "out/cart-1-shelf-{index + 1}.ppm")
+  contents = List.filled_by(count, index => if index == at { unsafe_plan } else { "old" })
+  with_tool(() => {
+    for index, name in names { write_file(name, contents[index]) }
+    expect run_command("{names[at]} out") == CommandResult {
+      exit_code: 2,
+      stderr: "cart-sheets: the plan has a sheet's name, and would be replaced\n",
+    }
+
+    for index, name in names { expect read_file(name) == contents[index] }
+  })
+}
+
 test "a plan that's one of the sheets is kept, even if it's named by way of a link" with scenarios {
   with_tool(() => {
     write_file("out/cart-2-shelf-1.ppm", safe_plan)
