@@ -35,14 +35,35 @@ fn plain_form(char: Char) -> List<u8>? {
   if is_full_width or unicode.is_digit(char) or char.is_space() { plain } else { none }
 }
 
+// What's drawn for a character that Unicode gives no plain form.
+fn stand_in(char: Char) -> Str? {
+  match char {
+    '×' => "x"
+    'ß' => "ss"
+    'Ł' => "L"
+    'ł' => "l"
+    '\u{2010}'..='\u{2014}' | '\u{2212}' => "-"
+    '\u{2018}' | '\u{2019}' | '\u{2032}' => "'"
+    '\u{201c}' | '\u{201d}' | '\u{2033}' => "\""
+    else => none
+  }
+}
+
+fn glyphs_of(char: Char) -> List<u8> {
+  if stand_in(char) is some(text) { return copy text.bytes }
+  plain_form(char) else [other_glyph]
+}
+
 fn glyphs(text: Str) -> List<u8> {
-  var result = List<u8>()
+  var result = List<u8>(), previous = Char(' ')
   for char in text.chars {
     if not is_accent(char) {
-      result.extend(plain_form(char) else [other_glyph])
-    } else if result.last() is some(base) and not base.is_letter() {
+      result.extend(glyphs_of(char))
+    } else if result.last() is some(base) and (not base.is_letter() or previous == '×') {
       result[result.size - 1] = other_glyph  // Only a letter can do without its mark.
     }
+
+    previous = char
   }
 
   result

@@ -45,6 +45,35 @@ test "another way to write a letter, a digit or a space is drawn as the plain on
   expect glyphs("Ｍ８－１\u{a0}ﬁn Ku\u{308}hler") == "M8-1 fin Kuhler".bytes
 }
 
+// Each of these characters is drawn as the text beside it.
+const listed: List<(Text, Text)> = [
+  ("×", "x"),
+  ("ß", "ss"),
+  ("Ł", "L"),
+  ("ł", "l"),
+  ("\u{2010}\u{2011}\u{2012}\u{2013}\u{2014}\u{2212}", "-"),
+  ("\u{2018}\u{2019}\u{2032}", "'"),
+  ("\u{201c}\u{201d}\u{2033}", `"`),
+]
+
+// What's read back from a canvas that the text is written on.
+fn read_back(text: Str) -> List<Text> {
+  area = Rect { x: 1, y: 1, width: 300, height: cell_height }
+  var canvas = Canvas(area.right() + 1, area.bottom() + 1, white)
+  write(edit canvas, text, area, black)
+  Image.of(canvas).lines_in(area.grown(1))
+}
+
+test "the characters that are common in names are drawn as they're listed" {
+  for (chars, drawn) in listed {
+    for char in chars.chars { expect read_back("A{char}1") == ["A{drawn}1"] }
+  }
+}
+
+test "a listed sign with a mark on it is still a box" {
+  expect read_back("8{each("×", "−", "\u{2033}")}\u{338}4") == ["8□4"]
+}
+
 // Whether someone who reads `drawn` in place of `char` would take it for the same thing.
 fn means_the_same(char: Char, drawn: [u8]) -> Bool {
   if unicode.digit_value(char) is some(digit) { return drawn == "{digit}".bytes }
@@ -58,10 +87,12 @@ fn means_the_same(char: Char, drawn: [u8]) -> Bool {
   drawn == unicode.nfc("{char}").bytes
 }
 
-test "every character of Unicode is drawn as what it means, or as one box" {
+test "every other character of Unicode is drawn as what it means, or as one box" {
+  tested_above = Set.of(listed.flat_map(((chars, _)) => chars.char_list()))
   var misdrawn = ""
   for code in 0..=0x10ffff {
     char = Char.of(u32(code)) else continue
+    if tested_above.has(char) { continue }
     drawn = glyphs("{char}")
     if drawn != [other_glyph] and not means_the_same(char, drawn) { misdrawn.push_char(char) }
   }
