@@ -20,14 +20,20 @@ test "every character has a glyph of its own" {
   expect Set.of(List.filled_by(96, at => dots(u8(at + ' ')))).size == 96
 }
 
-test "the box for other characters differs from every glyph in over a third of its 35 dots" {
-  box = dots(other_glyph)
-  look_alikes = List.filled_by(95, at => u8(at + ' ')).filter(glyph => {
-    shape = dots(glyph)
-    List.filled_by(box.size, at => shape[at] != box[at]).count(differs => differs) <= 35 / 3
-  })
+// Whether two glyphs differ in no more than a third of a capital's 35 dots.
+fn look_alike(first: u8, second: u8) -> Bool {
+  (a, b) = (dots(first), dots(second))
+  List.filled_by(a.size, at => a[at] != b[at]).count(differs => differs) <= 35 / 3
+}
 
-  expect look_alikes.utf8_lossy() == ""
+test "the box for other characters looks like no other glyph" {
+  look_alikes = List.filled_by(95, at => u8(at + ' ')).filter(each => look_alike(each, other_glyph))
+  expect look_alikes == []
+}
+
+test "the zero has no stroke through it, and doesn't look like an O" {
+  expect dots('0') == ".##.. #..#. #..#. #..#. #..#. #..#. .##.. ..... ....."
+  expect not look_alike('0', 'O')
 }
 
 test "accents are dropped, and other characters become a box" {
