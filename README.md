@@ -11,6 +11,8 @@ That saves `cart-1-shelf-1.ppm` to `cart-1-shelf-4.ppm`, and lists three parts t
 
 On a sheet, parts run from pale yellow for the cart's first pick to dark blue for its last. The shelf is amber below the waist, green within the band and violet above the shoulder. Flagged parts are outlined in red, and listed at the foot.
 
+Names on a sheet are drawn in plain Latin letters without accents, with ASCII's digits and punctuation and the signs ° ± µ ² ³ ¼ ½ ¾ and ⌀. **Cyrillic, Chinese and other scripts can't be drawn,** and each of their characters is a solid box. The printed list has every name as it's written.
+
 The exit code is 0 if nothing is flagged, 1 if something is, 2 for a bad plan or command line, and 3 if the output couldn't be saved. As with other commands, a closed pipe ends it with 141.
 
 A run replaces **all** files named `cart-N-shelf-M.ppm` in the folder, so give each plan its own folder if you want to keep its sheets.

@@ -58,3 +58,13 @@ p     q     r     s     t     u     v     w     x     y     z     {     |     } 
 ####. .#### #.... ####. ..##. .#### ..#.. .#.#. #...# .#### ##### ...#. ..#.. .#... ..... #####
 #.... ....# ..... ..... ..... ..... ..... ..... ..... ....# ..... ..... ..... ..... ..... .....
 #.... ....# ..... ..... ..... ..... ..... ..... ..... .###. ..... ..... ..... ..... ..... .....
+°     ±     µ     ⌀     ²     ³     ¼     ½     ¾
+.##.. ..#.. ..... ..... .##.. ###.. ..#.. ..#.. .###.
+#..#. ..#.. ..... ....# #..#. ...#. ..#.. ..#.. ..#..
+#..#. ##### #...# .###. ..#.. .##.. ..#.. ..... ...#.
+.##.. ..#.. #...# #..## .#... ...#. ..... ##### .##..
+..... ..#.. #...# #.#.# ####. ###.. ##### ..... .....
+..... ..... #..## ##..# ..... ..... ..... .##.. #####
+..... ##### ###.# .###. ..... ..... .#.#. ...#. .#.#.
+..... ..... #.... #.... ..... ..... .###. ..#.. .###.
+..... ..... #.... ..... ..... ..... ...#. .###. ...#.

@@ -3,12 +3,13 @@ import shading { Rgb }
 import unicode
 import ./canvas { Canvas, Rect }
 
-// The font draws ASCII in blocks of 16 glyphs, each block under a line of labels. The last glyph
-// stands for any other character.
+// The font has blocks of 16 glyphs, each block under a line of labels. After ASCII comes a box that
+// stands for any character that the font lacks, and then the signs.
 const font_file: Str = embed "font.txt"
 const font_lines: List<Text> = font_file.lines().map(line => "{line}")
 const glyphs_per_block = 16
 const other_glyph = 0x7f
+const signs: List<Char> = "°±µ⌀²³¼½¾".char_list()
 
 // The size of a character at scale 1, with the gap after it and the room for descenders.
 pub const cell_width = 6
@@ -35,9 +36,11 @@ fn plain_form(char: Char) -> List<u8>? {
   if is_full_width or unicode.is_digit(char) or char.is_space() { plain } else { none }
 }
 
-// What's drawn for a character that Unicode gives no plain form.
+// The font's characters that are drawn in place of this one, whatever Unicode says of it.
 fn stand_in(char: Char) -> Str? {
   match char {
+    'Ø' | 'ø' => "⌀"
+    '\u{3bc}' => "µ"  // Greek mu is drawn as the micro sign.
     '×' => "x"
     'ß' => "ss"
     'Ł' => "L"
@@ -50,7 +53,8 @@ fn stand_in(char: Char) -> Str? {
 }
 
 fn glyphs_of(char: Char) -> List<u8> {
-  if stand_in(char) is some(text) { return copy text.bytes }
+  if stand_in(char) is some(text) { return text.char_list().flat_map(each => glyphs_of(each)) }
+  if signs.find(char) is some(at) { return [u8(other_glyph + 1 + at)] }
   plain_form(char) else [other_glyph]
 }
 

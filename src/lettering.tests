@@ -15,9 +15,11 @@ fn dots(glyph: u8) -> Text {
   rows.join(" ")
 }
 
+const all_glyphs: List<u8> = List.filled_by(96 + signs.size, at => u8(at + ' '))
+
 test "every character has a glyph of its own" {
   expect dots('F') == "##### #.... #.... ####. #.... #.... #.... ..... ....."
-  expect Set.of(List.filled_by(96, at => dots(u8(at + ' ')))).size == 96
+  expect Set.of(all_glyphs.map(glyph => dots(glyph))).size == 105
 }
 
 // Whether two glyphs differ in no more than a third of a capital's 35 dots.
@@ -27,13 +29,29 @@ fn look_alike(first: u8, second: u8) -> Bool {
 }
 
 test "the box for other characters looks like no other glyph" {
-  look_alikes = List.filled_by(95, at => u8(at + ' ')).filter(each => look_alike(each, other_glyph))
-  expect look_alikes == []
+  expect all_glyphs.filter(glyph => look_alike(glyph, other_glyph)) == [other_glyph]
 }
 
 test "the zero has no stroke through it, and doesn't look like an O" {
   expect dots('0') == ".##.. #..#. #..#. #..#. #..#. #..#. .##.. ..... ....."
   expect not look_alike('0', 'O')
+}
+
+test "a diameter sign or a fraction looks like no digit, no O and none of the others" {
+  shapes = glyphs("0123456789OØ¼½¾")
+  for sign in glyphs("Øø⌀¼½¾") {
+    expect shapes.filter(other => look_alike(sign, other)) == [sign]
+  }
+}
+
+test "a power or a degree sign ends well above the line that the digits stand on" {
+  lowest_rows = glyphs("0123456789²³°").map(glyph => {
+    dots(glyph).words().list().find_last_where(row => row.has('#')) else panic("it has dots")
+  })
+
+  expect lowest_rows == List.filled(10, 6) + [4, 4, 3]
+  expect dots(glyphs("²")[0]).starts_with(".##.. #..#. ..#.. .#... ####.")
+  expect dots(glyphs("³")[0]).starts_with("###.. ...#. .##.. ...#. ###..")
 }
 
 test "accents are dropped, and other characters become a box" {
@@ -43,7 +61,7 @@ test "accents are dropped, and other characters become a box" {
 
 test "a power, a fraction or a struck-out sign isn't drawn as something that it's not" {
   expect glyphs("Filter 10⁶") == "Filter 10\u{7f}".bytes
-  expect glyphs("Hose 1½ in") == "Hose 1\u{7f} in".bytes
+  expect glyphs("Hose 1⅜ in") == "Hose 1\u{7f} in".bytes
   expect glyphs(each("≠ M8", "=\u{338} M8")) == "\u{7f} M8".bytes
 }
 
@@ -53,6 +71,15 @@ test "another way to write a letter, a digit or a space is drawn as the plain on
 
 // Each of these characters is drawn as the text beside it.
 const listed: List<(Text, Text)> = [
+  ("°", "°"),
+  ("±", "±"),
+  ("\u{b5}\u{3bc}", "\u{b5}"),
+  ("²", "²"),
+  ("³", "³"),
+  ("¼", "¼"),
+  ("½", "½"),
+  ("¾", "¾"),
+  ("Øø⌀", "⌀"),
   ("×", "x"),
   ("ß", "ss"),
   ("Ł", "L"),
@@ -77,7 +104,7 @@ test "the characters that are common in names are drawn as they're listed" {
 }
 
 test "a listed sign with a mark on it is still a box" {
-  expect read_back("8{each("×", "−", "\u{2033}")}\u{338}4") == ["8□4"]
+  expect read_back("8{each("×", "½", "Ø", "−", "\u{2033}")}\u{338}4") == ["8□4"]
 }
 
 // Whether someone who reads `drawn` in place of `char` would take it for the same thing.

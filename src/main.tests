@@ -41,6 +41,34 @@ test "a safe plan exits with 0, from a file or from standard input" with scenari
   })
 }
 
+test "the list has names as they're written, whatever the sheets draw" with scenarios {
+  input = """
+    \{"band": \{"waist_mm": 900, "shoulder_mm": 1400}, "carts": [
+      \{"name": "Axle kit – line 3", "shelves_mm": [300, 1400], "parts": [
+        \{"name": "Bolt M8×40", "grams": 40, "shelf": 1, "pick": 1},
+        \{"name": "Disc Ø320 ±0.1", "grams": 7200, "shelf": 1, "pick": 2},
+        \{"name": "Stoßdämpfer", "grams": 5001, "shelf": 1, "pick": 3},
+        \{"name": "Pipe 1½\u{2033}", "grams": 5000, "shelf": 1, "pick": 4},
+        \{"name": "Cable 2.5 mm²", "grams": 9000, "shelf": 2, "pick": 5},
+        \{"name": "Elbow 45°", "grams": 300, "shelf": 2, "pick": 6}]},
+      \{"name": "Spare", "shelves_mm": [1401], "parts": []}]}
+    """
+  listing = """
+    Cart Axle kit – line 3
+      Shelf 1 (300 mm, below the waist): 4 parts, cart-1-shelf-1.ppm
+        FLAGGED pick 2: Disc Ø320 ±0.1, 7,200 g. Move to shelf 2.
+        FLAGGED pick 3: Stoßdämpfer, 5,001 g. Move to shelf 2.
+      Shelf 2 (1400 mm, waist to shoulder): 2 parts, cart-1-shelf-2.ppm
+    Cart Spare
+      Shelf 1 (1401 mm, above the shoulder): 0 parts, cart-2-shelf-1.ppm
+    2 parts over 5,000 g outside the waist-to-shoulder band.
+
+    """
+  with_tool(() => {
+    expect run_command("- out", input: input) == CommandResult { exit_code: 1, stdout: listing }
+  })
+}
+
 test "a plan that can't be read exits with 2" with scenarios {
   with_tool(() => {
     expect run_command("x out")

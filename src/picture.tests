@@ -75,6 +75,26 @@ test "each box shows its own part's pick, name and weight, and there's no other 
   ]
 }
 
+test "a name's signs are drawn in the heading, on its box and at the foot" {
+  (name, drawn) = each(
+    ("Bolt M8×40", "Bolt M8x40"),
+    ("Disc Ø320 ±0.1", "Disc ⌀320 ±0.1"),
+    ("Elbow 45°", "Elbow 45°"),
+    ("Cable 2.5 mm²", "Cable 2.5 mm²"),
+    ("Pipe 1½\u{2033}", `Pipe 1½"`),
+    ("Pipe 1¼", "Pipe 1¼"),
+    ("Stoßdämpfer", "Stossdampfer"),
+    ("Kit – line 3", "Kit - line 3"),
+  )
+
+  cart = Cart { name, shelves_mm: [300], parts: [Part { name, grams: 7200, shelf: 1, pick: 4 }] }
+  sheet = sheets.for_cart(cart, band)[0]
+  image = image_of(cart, sheet)
+  expect image.lines_in(Rect { x: 0, y: 0, width: 930, height: 66 }) == ["Cart: {drawn}"]
+  expect label_of(image, sheet, 0) == ["#4", "{drawn}", "7,200 g"]
+  expect image.lines_in(foot_of(image, sheet))[1] == "- pick 4: {drawn}, 7,200 g"
+}
+
 test "a box's words can be read on every part of the ramp" {
   cart = cart_with(1000, List.filled(21, 1))
   sheet = sheets.for_cart(cart, band)[0]

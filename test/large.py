@@ -45,7 +45,8 @@ def read_ppm(path):
 
 def read_font():
     """Returns the character for each pattern of dots."""
-    with open(os.path.join(os.path.dirname(__file__), "..", "src", "font.txt")) as file:
+    path = os.path.join(os.path.dirname(__file__), "..", "src", "font.txt")
+    with open(path, encoding="utf-8") as file:
         lines = file.read().splitlines()
     font = {}
     for top in range(0, len(lines), 10):
