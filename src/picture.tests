@@ -95,6 +95,20 @@ test "a name's signs are drawn in the heading, on its box and at the foot" {
   expect image.lines_in(foot_of(image, sheet))[1] == "- pick 4: {drawn}, 7,200 g"
 }
 
+test "a long name isn't broken or shortened in the middle of a number" {
+  (name, lines) = each(
+    ("Schraube-M12×140", "Schraube-M12x|140"),
+    ("Schlauchtülle1½", "Schlauchtulle|1½"),
+    ("Copper pipe, 1 ½ in", "Copper pipe,|1 ½ in"),
+    ("Serial 340123450000000017", "Serial 340123450000000017"),
+    ("Front suspension strut with spring Ø320 LH", "Front suspension strut with|spring ⌀320 LH"),
+  )
+
+  cart = Cart { name: "A", shelves_mm: [1000], parts: [Part { name, grams: 1, shelf: 1, pick: 1 }] }
+  sheet = sheets.for_cart(cart, band)[0]
+  expect label_of(image_of(cart, sheet), sheet, 0).join("|") == "#1|{lines}|1 g"
+}
+
 test "a box's words can be read on every part of the ramp" {
   cart = cart_with(1000, List.filled(21, 1))
   sheet = sheets.for_cart(cart, band)[0]
