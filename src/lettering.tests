@@ -182,3 +182,66 @@ test "text that's faint or drawn over doesn't read back" {
   canvas.fill(Rect { x: 16, y: 2, width: 1, height: 1 }, black)
   expect Image.of(canvas).lines_in(area.grown(1)) == ["(unreadable)"]
 }
+
+// Each of these reads as a different number, or as two, if it's cut anywhere.
+const numbers: List<Text> = [
+  "320",
+  "2.5",
+  "0,75",
+  ".5",
+  "-40",
+  "-.5",
+  "±0.1",
+  "1½",
+  "1 ¾",
+  "3/8",
+  "1 1/2",
+  "1-1/4",
+  "10 000",
+  "10'000",
+  "10³",
+  "10^6",
+  "10□³",
+  "10□",
+  "340123450000000017",
+]
+
+// Writes the name on one line and then on several, and returns whatever is read there besides
+// letters, spaces and the dots for a missing middle.
+fn numbers_read(name: Str) -> List<Text> {
+  area = Rect { x: 1, y: 1, width: 84, height: 40 }
+  var canvas = Canvas(area.right() + 1, area.bottom() + 20, white)
+  write_wrapped(edit canvas, name, area, 2, black)
+  write(edit canvas, name, area.strip(area.height + 9, cell_height), black)
+  text = Image.of(canvas).lines_in(Rect { x: 0, y: 0, width: canvas.width, height: canvas.height })
+  pieces = text.join("x").replace("...", "x").split('x').map(piece => "{piece.trim()}")
+  pieces.filter(piece => piece != "")
+}
+
+test "a number is read whole or not at all, wherever it comes in a name" {
+  (number, gap) = (numbers[each(0..numbers.size)], each("", " "))
+  for (before, after) in [(0, 0), (4, 60), (14, 0), (28, 60)] {
+    for shift in 0..16 {
+      for name in [
+        ["x".repeat(before + shift), number, "x".repeat(after)].join(gap),
+        ["x".repeat(after), number, "x".repeat(before + shift)].join(gap),
+      ] {
+        expect numbers_read(name).filter(seen => seen != number) == []
+      }
+    }
+  }
+}
+
+data Piece { letters: u8, is_spaced: Bool, number: u8 }
+
+test "whatever numbers are read on a sheet are the name's own" (pieces: List<Piece>) {
+  var name = "", written = List<Text>()
+  for piece in pieces {
+    number = numbers[Int(piece.number) % numbers.size]
+    gap = if piece.is_spaced { " " } else { "" }
+    name.add("{"x".repeat(Int(piece.letters) % 16 + 1)}{gap}{number}{gap}")
+    written.push(number)
+  }
+
+  expect numbers_read(name).filter(seen => not written.has(seen)) == []
+}
