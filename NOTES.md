@@ -1,7 +1,7 @@
 # Notes
 
 ## Open questions
-None.
+- Is half-size type large enough on a box? It's used for a long name that would otherwise be shortened within a number, as rule 7 forbids. The other way is to keep the size and leave that number out.
 
 ## Rules that must always hold
 1. A part over 5000 g on a shelf outside the waist-to-shoulder band is always flagged: outlined in red, and listed.
@@ -36,3 +36,4 @@ None.
 - × is drawn as x, ß as ss, Ł as L and ł as l. U+2010 to U+2014 and the minus sign are a hyphen, ‘ ’ ′ a straight single quote, and “ ” ″ a straight double one. Accents are dropped, and ligatures, full-width characters and other kinds of space are drawn as the plain ones.
 - Any other character, such as ⁶ or one of Cyrillic, Chinese or another script, is one solid box on a sheet.
 - A name that's too long for its place on a sheet loses its middle. The printed list has names in full, as they're written.
+- A name is never broken or shortened within a number. A number includes its sign, decimals, power, fraction and groups of three digits, as in -2.5, 10³, 1 ½, 1-1/2 and 10 000. Where shortening would cut into one, a box has the name in half-size type. If the cut falls in a number even then, or in the heading or the foot, that whole number is left out for the dots.

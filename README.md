@@ -44,7 +44,7 @@ The proofs start from the plan as it's decoded from JSON, and are about runs tha
 
 **Proved of any run:** no list is printed until every sheet is saved, and a plan that can't be read, saved or listed exits with 2 or 3. Only files with a sheet's name are removed, and that comes before any is saved. If the plan came from a file, nothing is removed until each of those has been found to be some other file.
 
-**The proofs stop at the drawing, which is only tested.** The tests read the saved pixels back: the boxes' colors and red outlines, the ramp's colors at every step, the zones' tints on the shelf and in the side view, the shading of the shelf and the boxes, and the words on the boxes, heading, badge, legend, side view and foot. test/large.py reads the box of each of 1,800 parts from the built program's sheets. Every Unicode character is tried in the lettering. That nothing is drawn off the edge of a sheet is checked as it's drawn.
+**The proofs stop at the drawing, which is only tested.** The tests read the saved pixels back: the boxes' colors and red outlines, the ramp's colors at every step, the zones' tints on the shelf and in the side view, the shading of the shelf and the boxes, and the words on the boxes, heading, badge, legend, side view and foot. test/large.py reads the box of each of 1,800 parts from the built program's sheets. Every Unicode character is tried in the lettering, and numbers of many forms are read back from long names, to see that none is cut. That nothing is drawn off the edge of a sheet is checked as it's drawn.
 
 These are only tested too:
 - reading the plan's file and its JSON, and refusing its other mistakes

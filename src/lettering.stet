@@ -79,27 +79,81 @@ fn has_dot(glyph: u8, column: Int, row: Int) -> Bool {
   line[index % glyphs_per_block * cell_width + column] == '#'
 }
 
-// Returns at most `columns` glyphs. The middle is what's cut, since part names often differ only
-// at the end.
+const numerals: List<u8> = glyphs("0123456789²³¼½¾")
+const fractions: List<u8> = glyphs("¼½¾")
+const digits = ascii_set("0123456789")
+
+// These belong to a number that comes right after them, as in -5, 2.5 and 3/8.
+const marks: List<u8> = glyphs("+-±.,'/^")
+
+fn starts_with_number(line: [u8]) -> Bool {
+  line.first_items(3).first_where(glyph => not marks.has(glyph)) is some(glyph)
+    and numerals.has(glyph)
+}
+
+// A box counts, since it may stand for a fraction that the font lacks.
+fn starts_with_fraction(line: [u8]) -> Bool {
+  end = line.skip(0, digits)
+  next = line.get(end) else return false
+  next == other_glyph or if end == 0 { fractions.has(next) } else { next == '/' }
+}
+
+// Whether the glyph at `at` is a space or a hyphen within one number, as in 10 000 or 1-1/2.
+fn is_link(line: [u8], at: Int) -> Bool {
+  if at == 0 or not line[at - 1].is_digit() { return false }
+  rest = line[at + 1..]
+  match line[at] {
+    ' ' => starts_with_fraction(rest) or rest.skip(0, digits) == 3
+    '-' => starts_with_fraction(rest)
+    else => false
+  }
+}
+
+// Whether cutting the line just before `at` would leave a piece that reads as a different number.
+fn splits_number(line: [u8], at: Int) -> Bool {
+  if not 0 < at < line.size { return false }
+  if is_link(line, at - 1) or is_link(line, at) { return true }
+
+  (last, next) = (line[at - 1], line[at])
+  if next == other_glyph { return numerals.has(last) }
+  if not starts_with_number(line[at..]) { return false }
+  if marks.has(next) { return last != ' ' }  // Cut off, the hyphen of A-5 would be a minus.
+  if last == '-' and at >= 2 and line[at - 2].is_digit() { return false }  // 12-34 is two numbers.
+  numerals.has(last) or marks.has(last) or last == other_glyph
+}
+
+// Where the part starts and ends that has to give way to three dots, if the line is too long. It's
+// the middle, since part names often differ only at the end.
+fn excess(line: [u8], columns: Int) -> (Int, Int)? {
+  if line.size <= columns { return none }
+  kept = columns - 3
+  (kept - kept / 2, line.size - kept / 2)
+}
+
+// Returns at most `columns` glyphs. A number is kept whole or left out whole.
 fn shortened(line: [u8], columns: Int) -> List<u8> {
   require columns >= 3
   claim result.size <= columns
 
-  if line.size <= columns { return copy line }
-  kept = columns - 3
-  concat([line[..kept - kept / 2], "...", line[line.size - kept / 2..]])
+  (first, past) = excess(line, columns) else return copy line
+  var start = first, end = past
+  while splits_number(line, start) { start -= 1 }
+  while splits_number(line, end) { end += 1 }
+  concat([line[..start], "...", line[end..]])
 }
 
-// Breaks at spaces where it can, and shortens the last line if there's still too much.
+// Breaks at spaces where it can, and never within a number. The last line has all that's left,
+// which may be too much.
 fn wrapped(text: [u8], columns: Int, max_lines: Int) -> List<List<u8>> {
   var lines = List<List<u8>>(), rest = text.trim()
   while rest.size > columns and lines.size < max_lines - 1 {
-    end = rest[..columns + 1].find_last(' ') else columns
+    breaks = List.filled_by(columns, at => at + 1).filter(at => not splits_number(rest, at))
+    end = breaks.last_where(at => rest[at] == ' ') else breaks.last() else break
     lines.push(copy rest[..end])
     rest = rest[end..].trim_start()
   }
 
-  lines.push(shortened(rest, columns))
+  lines.push(copy rest)
   lines
 }
 
@@ -133,11 +187,20 @@ pub fn write(edit canvas: Canvas, text: Str, area: Rect, color: Rgb, align: Alig
   draw_line(edit canvas, line, area.x + indent, area.y, scale, color)
 }
 
-// Writes as many lines as fit in the area.
+// Writes as many lines as fit in the area. They're smaller if shortening would cut into a number.
 pub fn write_wrapped(edit canvas: Canvas, text: Str, area: Rect, scale: Int, color: Rgb) {
   line_height = (cell_height + 1) * scale
-  lines = wrapped(glyphs(text), area.width / (cell_width * scale), area.height / line_height)
+  columns = area.width / (cell_width * scale)
+  lines = wrapped(glyphs(text), columns, area.height / line_height)
+  last = lines[lines.size - 1]
+  if scale > 1
+      and excess(last, columns) is some((start, end))
+      and (splits_number(last, start) or splits_number(last, end)) {
+    return write_wrapped(edit canvas, text, area, scale - 1, color)
+  }
+
   for at, line in lines {
-    draw_line(edit canvas, line, area.x, area.y + at * line_height, scale, color)
+    y = area.y + at * line_height
+    draw_line(edit canvas, shortened(line, columns), area.x, y, scale, color)
   }
 }

@@ -2,7 +2,7 @@ import shading { black, white }
 import ./reading { Image }
 
 fn wrap(text: Str, columns: Int, max_lines: Int) -> List<Text> {
-  wrapped(glyphs(text), columns, max_lines).map(line => line.utf8_lossy())
+  wrapped(glyphs(text), columns, max_lines).map(line => shortened(line, columns).utf8_lossy())
 }
 
 fn dots(glyph: u8) -> Text {
@@ -138,6 +138,12 @@ test "a name is broken at spaces, and loses its middle if it's still too long" {
   expect wrap("ABCDEFGHIJKLM", 10, 3) == ["ABCDEFGHIJ", "KLM"]
   expect wrap("Front suspension strut LH", 10, 2) == ["Front", "susp... LH"]
   expect wrap("", 10, 3) == [""]
+}
+
+test "separate numbers may go on separate lines, and one that fits on no line is left out" {
+  expect wrap("1234-5678-9012", 10, 3) == ["1234-5678-", "9012"]
+  expect wrap("12345 67890", 10, 3) == ["12345", "67890"]
+  expect wrap("No 12345678901 LH", 10, 3) == ["No", "... LH"]
 }
 
 type Letter = a | b | space
