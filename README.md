@@ -39,10 +39,10 @@ The proofs start from the plan as it's decoded from JSON, and are about runs tha
 **Proved of a run that saves its sheets and prints its list:**
 - The list is, byte for byte, what src/listing.stet works out from the plan. Every part over 5000 g outside the band has a FLAGGED line under its own shelf, and no other part does. The advice names just the shelves within the band, and the total is the number of those parts.
 - The exit code is 1 if the plan has such a part, and 0 if it has none.
-- Every shelf's picture is saved under that shelf's file name, and is drawn from that shelf's contents. There's at least one.
-- Every old sheet that the folder lists, once it's locked, has been removed.
+- Every shelf's picture is saved under that shelf's file name, and is drawn from that shelf's contents. There's at least one, and no other sheet is saved.
+- Every old sheet that was in the folder's listing has been removed.
 
-**Proved of any run:** no list is printed until every sheet is saved, and a plan that can't be read, saved or listed exits with 2 or 3. Only files with a sheet's name are removed, and that comes before any is saved. If the plan came from a file, nothing is removed until each of those has been found to be some other file.
+**Proved of any run:** no list is printed until every sheet is saved, and a plan that can't be read, saved or listed exits with 2 or 3. Only files with a sheet's name are removed, and that comes before any is saved. If the plan's own file is known, nothing is removed until every old sheet has been found to be some other file.
 
 **The proofs stop at the drawing, which is only tested.** The tests read the saved pixels back: the boxes' colors and red outlines, the ramp's colors at every step, the zones' tints on the shelf and in the side view, the shading of the shelf and the boxes, and the words on the boxes, heading, badge, legend, side view and foot. test/large.py reads the box of each of 1,800 parts from the built program's sheets. Every Unicode character is tried in the lettering, and numbers of many forms are read back from long names, to see that none is cut. That nothing is drawn off the edge of a sheet is checked as it's drawn.
 
@@ -52,5 +52,5 @@ These are only tested too:
 - reading the command line, and joining the folder's path to a sheet's name
 - that a sound plan gets through to the end, and which failure exits with 2 and which with 3
 - that an old sheet that's a link is removed, and not what it leads to
-- finding out which file the plan came from
+- finding out which file the plan came from, which can't be done if it comes through a pipe or `<>`
 - what's left after a kill, a power cut or a failing disk, and that two runs take turns

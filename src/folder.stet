@@ -59,7 +59,6 @@ spec fn was_told_apart(file: io.Stat, name: Str) -> Bool {
 
 // Links aren't followed, since removing one leaves its target alone.
 fn is_among(file: io.Stat, folder: Path, names: [Text]) -> Bool {
-  claim before io.Folder.open_to_read(path) { path == folder }
   claim if succeeds and not result {
     every name in names { was_told_apart(file, name) }
   }
@@ -93,7 +92,8 @@ pub fn prepare(folder: Path, plan_file: io.Stat?) -> io.Lock {
     }
   }
 
-  // Nothing is removed until it's known that none of the sheets is the plan.
+  // Nothing is removed until it's known that none of this folder's sheets is the plan.
+  claim before io.Folder.open_to_read(opened) { opened == folder }
   claim before io.remove(_, _) {
     if plan_file is some(input) {
       any io.list_names(_) returned names {

@@ -24,6 +24,9 @@ claim before folder.save_sheet(out, _, _, _) {
 
 claim before folder.prepare(_, _) { not folder.save_sheet called }
 
+// No sheet is saved but the plan's own.
+claim never uses folder.save_sheet except [save_sheets]
+
 // Saves a picture of each cart shelf, and lists the parts over 5 kg that are outside the
 // waist-to-shoulder band. Exits with 1 if there are any.
 data Options {
