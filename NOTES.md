@@ -9,10 +9,10 @@
 3. A later pick is never drawn earlier on the color ramp than an earlier pick of the same cart.
 4. Every part in the plan appears on exactly one sheet, which is its own shelf's.
 5. A plan with a mistake in it is refused whole, so no part is quietly left out.
-6. A plan is refused if, and only if, it has no carts, a cart with no shelves, or one of the other mistakes below. So a run that exits with 0 or 1 has saved at least one sheet.
+6. A plan is refused if, and only if, it has no carts, a cart with no shelves, or one of the other mistakes below, or its file can't be read or is one of the folder's sheets. So a run that exits with 0 or 1 has saved at least one sheet.
 7. A number in a name never reads as a different number on a sheet.
 8. After a run that exits with 0 or 1, the folder's sheets are just that plan's.
-9. The plan's own file is never removed.
+9. The plan's own file is never removed, whether it's named or redirected with `<`.
 
 ## Other rules
 - A shelf exactly at waist or shoulder height is within the band.
