@@ -1,7 +1,7 @@
 # Notes
 
 ## Open questions
-- Is half-size type large enough on a box? It's used for a long name that would otherwise be shortened within a number, as rule 7 forbids. The other way is to keep the size and leave that number out.
+None.
 
 ## Rules that must always hold
 1. A part over 5000 g on a shelf outside the waist-to-shoulder band is always flagged: outlined in red, and listed.
@@ -9,10 +9,13 @@
 3. A later pick is never drawn earlier on the color ramp than an earlier pick of the same cart.
 4. Every part in the plan appears on exactly one sheet, which is its own shelf's.
 5. A plan with a mistake in it is refused whole, so no part is quietly left out.
-6. A plan is refused if, and only if, it has no carts, a cart with no shelves, or one of the other mistakes below, or its file can't be read or is one of the folder's sheets. So a run that exits with 0 or 1 has saved at least one sheet.
+6. A plan is refused if, and only if, it has no carts, a cart with no shelves, or one of the other mistakes below, or its file can't be read or is one of the folder's sheets, or NEW would overwrite it or a sheet. So a run that exits with 0 or 1 has saved at least one sheet.
 7. A number in a name never reads as a different number on a sheet.
-8. After a run that exits with 0 or 1, the folder's sheets are just that plan's.
-9. The plan's own file is never removed, whether it's named or redirected with `<`.
+8. After a run that exits with 0 or 1, the folder's sheets are just that plan's, as rearranged if that was asked for.
+9. The plan's own file is never removed or overwritten, whether it's named or redirected with `<`.
+10. Rearranging never makes a cart worse: no part becomes flagged, and every shelf that gains a part ends within its limits.
+11. Rearranging changes nothing but which of its cart's shelves a part is on, and every such change is listed, once.
+12. Running NEW without `--rearrange` gives the same exit code and list, less the MOVED lines.
 
 ## Other rules
 - A shelf exactly at waist or shoulder height is within the band.
@@ -24,7 +27,7 @@
 - An empty shelf gets a sheet too.
 - Where shelves are too close for all their numbers to fit in the side view, the sheet's own shelf keeps its number, and then those that come first in the plan.
 - Shelves may be listed in any order, and names may repeat. N in a file's name is the cart's place in the plan.
-- A plan's other mistakes are broken JSON, a missing, unknown or repeated field, a value of the wrong kind, a negative weight or height, a waist that isn't below the shoulder, and a part on a shelf that its cart lacks. A cart that has shelves and no parts is sound.
+- A plan's other mistakes are broken JSON, a missing, unknown or repeated field, a value of the wrong kind, a negative weight, height or limit, a list of limits that's null or doesn't have one for each shelf, a waist that isn't below the shoulder, and a part on a shelf that its cart lacks. A cart that has shelves and no parts is sound.
 - A refused plan exits with 2, prints no list and leaves the folder as it was. The message says "no carts", or names the first cart that has "no shelves", even if a part is on a missing shelf too.
 - A plan whose own file is one of the folder's `cart-N-shelf-M.ppm` is refused, whether it's named or redirected with `<`. One that comes through a pipe or `<>` can't be recognized.
 - A named plan can't be a link that's in the sheets' folder and leads out of it. That exits with 2.
@@ -37,3 +40,19 @@
 - Any other character, such as ⁶ or one of Cyrillic, Chinese or another script, is one solid box on a sheet.
 - A name that's too long for its place on a sheet loses its middle. The printed list has names in full, as they're written.
 - A name is never broken or shortened within a number. A number includes its sign, decimals, power, fraction and groups of three digits, as in -2.5, 10³, 1 ½, 1-1/2 and 10 000. Where shortening would cut into one, a box has the name in half-size type. If the cut falls in a number even then, or in the heading or the foot, that whole number is left out for the dots.
+
+### Limits
+- A shelf over a limit gets an OVERLOADED line, an OVERFULL line or both, in that order, before its FLAGGED lines. It counts once in the list's last line, which is left out if there's no such shelf, and it makes the exit code 1.
+- Its sheet has the same lines at the foot, and a badge that says OVER A LIMIT and never "Nothing to move". They're black, since only a flag is red.
+- A flagged part's advice names only the band's shelves where it fits, or says that none has room. Each part is judged alone, so two may be sent to a shelf that has room for either.
+- At a sheet's foot, flagged parts with the same advice are listed together under it.
+
+### Rearranging
+- A cart's flagged parts get one turn each, heaviest first. Equal weights go in the plan's order. "Nearest" is by height from the shelf of the part that's moving, which may be one that gives way, with ties to the lower shelf number.
+- In its turn, a part moves to the nearest shelf in the band where it fits. Failing that, it counts as gone from its old shelf, and room is tried for on each of the band's shelves, nearest first. Failing that, it stays, flagged.
+- A part can give way if it's 5000 g or less and fits on a shelf outside the band, and it goes to the nearest of those. The lightest that alone makes enough room moves. If none does, the heaviest moves, and so on. If enough room can't be made, those moves are undone.
+- Nothing else moves, even off a shelf that's over a limit.
+- MOVED lines come under their cart's line, in pick order, with ties in the plan's order. A moved part's box has a black tag such as FROM 1.
+- NEW is the plan's file byte for byte, apart from the moved parts' `shelf` numbers. It's saved even if nothing moved.
+- NEW is saved after the old sheets are removed and before the new ones are saved, so no sheet shows moves that NEW lacks. If it can't be saved, the run exits with 3, prints no list, and leaves an earlier NEW whole and the folder without sheets. NEW may be in FOLDER, but no other folder is made for it.
+- If NEW is the plan's own file or has a sheet's name in FOLDER, however it's spelled or linked, the run exits with 2 and changes nothing. A plan that comes through a pipe or `<>` can't be recognized here either. A refused plan leaves NEW alone.
