@@ -4,6 +4,7 @@ import json { Json }
 // A height above the floor.
 pub type Millimeters = Int where it >= 0, "can't be negative"
 pub type Grams = Int where it >= 0, "can't be negative"
+pub type Count = Int where it >= 0, "can't be negative"
 
 // The heights between which a picker can safely lift something heavy.
 pub data Band { waist_mm: Millimeters, shoulder_mm: Millimeters }
@@ -12,11 +13,19 @@ pub data Band { waist_mm: Millimeters, shoulder_mm: Millimeters }
 // `shelf` counts from 1 along the cart's `shelves_mm`. Parts are picked in rising order of `pick`.
 pub data Part { name: Text, grams: Grams, shelf: Int, pick: Int }
 
-pub data Cart { name: Text, shelves_mm: List<Millimeters>, parts: List<Part> }
+// `max_grams` and `max_parts` have a limit for each shelf, or are missing if there's none.
+pub data Cart {
+  name: Text,
+  shelves_mm: List<Millimeters>,
+  max_grams: List<Grams>? = none,
+  max_parts: List<Count>? = none,
+  parts: List<Part>,
+}
 
 pub data Plan { band: Band, carts: List<Cart> }
 
 pub Plan is Json
+pub Cart is Json { null_is_none = false }
 
 // Why a plan was refused, and where.
 pub data Invalid { message: Text }
@@ -25,10 +34,17 @@ pub spec fn Cart.has_a_shelf_for_every_part(self) -> Bool {
   every part in @parts { 1 <= part.shelf <= @shelves_mm.size }
 }
 
-// There's something to check in every cart, and a place for every part.
+spec fn Cart.has_limits_that_match_its_shelves(self) -> Bool {
+  (if @max_grams is some(limits) { limits.size == @shelves_mm.size })
+    and (if @max_parts is some(limits) { limits.size == @shelves_mm.size })
+}
+
+// There's something to check in every cart, a place for every part, and a shelf for every limit.
 pub spec fn Plan.is_sound(self) -> Bool {
   @carts.size > 0 and every cart in @carts {
-    cart.shelves_mm.size > 0 and cart.has_a_shelf_for_every_part()
+    cart.shelves_mm.size > 0
+      and cart.has_a_shelf_for_every_part()
+      and cart.has_limits_that_match_its_shelves()
   }
 }
 
@@ -52,7 +68,12 @@ pub fn parse(source: [u8]) -> Plan {
 
   plan = json.decode_strict<Plan>(source) catch e { fail Invalid { message: describe(e, source) } }
   check_not_empty(plan.carts)
-  for cart in plan.carts { check_shelves(cart) }
+  for cart in plan.carts {
+    check_shelves(cart)
+    if cart.max_grams is some(limits) { check_limit_count(cart, "max_grams", limits.size) }
+    if cart.max_parts is some(limits) { check_limit_count(cart, "max_parts", limits.size) }
+  }
+
   plan
 }
 
@@ -72,6 +93,15 @@ fn check_shelves(cart: Cart) {
   stray = cart.parts.first_where(part => not 1 <= part.shelf <= shelves) else return
   fail Invalid {
     message: "{stray.name} is on shelf {stray.shelf}, "
+      + "but cart {cart.name} has {shelves.with_noun("shelf", "shelves")}",
+  }
+}
+
+fn check_limit_count(cart: Cart, field: Str, count: Int) {
+  shelves = cart.shelves_mm.size
+  if count == shelves { return }
+  fail Invalid {
+    message: "{field} has {count.with_noun("limit", "limits")}, "
       + "but cart {cart.name} has {shelves.with_noun("shelf", "shelves")}",
   }
 }

@@ -41,10 +41,46 @@ test "any sound plan is read whole" (band: Band, carts: List<Cart>, last: Cart) 
   var written = Plan { band, carts: carts + [last] }
   for edit cart in written.carts {
     cart.shelves_mm.push(0)
-    for edit part in cart.parts { part.shelf = part.shelf.floor_mod(cart.shelves_mm.size) + 1 }
+    shelves = cart.shelves_mm.size
+    for edit part in cart.parts { part.shelf = part.shelf.floor_mod(shelves) + 1 }
+    if edit cart.max_grams is some(limits) {
+      limits.grow_to(shelves, 0)
+      limits.truncate(shelves)
+    }
+
+    if edit cart.max_parts is some(limits) {
+      limits.grow_to(shelves, 0)
+      limits.truncate(shelves)
+    }
   }
 
   expect parse(json.encode(written)) == written
+}
+
+test "a cart may have either list of limits, or both" {
+  (fields, max_grams, max_parts): (Str, List<Grams>?, List<Count>?) = each(
+    (`"max_grams": [0, 9000]`, [0, 9000], none),
+    (`"max_parts": [4, 0]`, none, [4, 0]),
+    (`"max_parts": [1, 2], "max_grams": [3, 4]`, [3, 4], [1, 2]),
+  )
+
+  expect parse(sample.replace(`"parts"`, fields + `, "parts"`)).carts
+    == [Cart { ..parse(sample).carts[0], max_grams, max_parts }]
+}
+
+test "limits are refused by name, unless they're a whole number of 0 or more for each shelf" {
+  field = each("max_grams", "max_parts")
+  (list, message) = each(
+    ("[]", "{field} has 0 limits, but cart A has 2 shelves"),
+    ("[4]", "{field} has 1 limit, but cart A has 2 shelves"),
+    ("[4, 4, 4]", "{field} has 3 limits, but cart A has 2 shelves"),
+    ("[4, -1]", "line 3: \"carts[0].{field}[1]\": can't be negative"),
+    ("[4, 1.5]", "line 3: \"carts[0].{field}[1]\": must be a whole number"),
+    ("[4, null]", "line 3: \"carts[0].{field}[1]\": is null"),
+    ("null", "line 3: \"carts[0].{field}\": is null"),
+  )
+
+  expect refusal(`"parts"`, "\"{field}\": {list}, \"parts\"") == message
 }
 
 test "a repeated list is refused, so that it can't hide the first one's parts" {
