@@ -1,11 +1,14 @@
 // What the printed list has to say, byte for byte, worked out straight from the plan. It's only for
 // claims, and shares no code with the sheets or with report.stet, which it checks.
 import printf
+import ./capacity { count_on, count_over_a_limit, gram_limit, grams_on, part_limit }
 import ./plan { Band, Cart, Part, Plan }
 import ./reach { count_to_move, must_move }
 
 pub spec fn of_plan(loading: Plan) -> [u8] {
-  of_carts(loading.carts, loading.band) + total(count_to_move(loading.carts, loading.band))
+  of_carts(loading.carts, loading.band)
+    + total(count_to_move(loading.carts, loading.band))
+    + total_over(count_over_a_limit(loading.carts))
 }
 
 pub spec fn of_carts(carts: [Cart], band: Band) -> [u8] {
@@ -23,6 +26,7 @@ pub spec fn of_shelves(cart_number: Int, cart: Cart, band: Band, last: Int) -> [
   if not 1 <= last <= cart.shelves_mm.size { return [] }
   of_shelves(cart_number, cart, band, last - 1)
     + shelf_line(cart_number, cart, band, last)
+    + limit_lines(cart, last)
     + flag_lines(to_move(cart, band, last), cart, band)
 }
 
@@ -39,6 +43,30 @@ pub spec fn shelf_line(cart_number: Int, cart: Cart, band: Band, shelf: Int) -> 
 pub spec fn zone(height: Int, band: Band) -> [u8] {
   if height < band.waist_mm { return "below the waist".bytes }
   if height > band.shoulder_mm { "above the shoulder".bytes } else { "waist to shoulder".bytes }
+}
+
+pub spec fn limit_lines(cart: Cart, shelf: Int) -> [u8] {
+  overloaded(cart, shelf) + overfull(cart, shelf)
+}
+
+spec fn overloaded(cart: Cart, shelf: Int) -> [u8] {
+  limit = gram_limit(cart, shelf) else return []
+  if grams_on(cart, shelf) <= limit { return [] }
+  "    OVERLOADED: ".bytes
+    + decimal_with_commas(grams_on(cart, shelf))
+    + " g, limit ".bytes
+    + decimal_with_commas(limit)
+    + " g.\n".bytes
+}
+
+spec fn overfull(cart: Cart, shelf: Int) -> [u8] {
+  limit = part_limit(cart, shelf) else return []
+  if count_on(cart, shelf) <= limit { return [] }
+  "    OVERFULL: ".bytes
+    + counted(count_on(cart, shelf))
+    + ", limit ".bytes
+    + decimal_with_commas(limit)
+    + ".\n".bytes
 }
 
 // A shelf's parts that have to be moved, in pick order.
@@ -82,6 +110,13 @@ pub spec fn shelves_in_band(heights: [Int], band: Band) -> [u8] {
 pub spec fn total(parts: Int) -> [u8] {
   (if parts == 0 { "No part".bytes } else { counted(parts) })
     + " over 5,000 g outside the waist-to-shoulder band.\n".bytes
+}
+
+pub spec fn total_over(shelves: Int) -> [u8] {
+  if shelves == 0 { return [] }
+  decimal_with_commas(shelves)
+    + (if shelves == 1 { " shelf".bytes } else { " shelves".bytes })
+    + " over a limit.\n".bytes
 }
 
 spec fn counted(parts: Int) -> [u8] {

@@ -2,6 +2,7 @@
 import cli
 import io
 import system
+import ./capacity { count_over_a_limit, is_within_limits }
 import ./folder
 import ./listing
 import ./picture
@@ -28,7 +29,7 @@ claim before folder.prepare(_, _) { not folder.save_sheet called }
 claim never uses folder.save_sheet except [save_sheets]
 
 // Saves a picture of each cart shelf, and lists the parts over 5 kg that are outside the
-// waist-to-shoulder band. Exits with 1 if there are any.
+// waist-to-shoulder band, and the shelves that are over a limit. Exits with 1 if there are any.
 data Options {
   plan_file: cli.FileOrDash,  // the plan in JSON, or - for standard input
   out: cli.File,              // where to save the sheets
@@ -51,7 +52,7 @@ fn read_source(path: Path?) -> Source {
   Source { bytes: redirected.read_all(), file: redirected.stat() }
 }
 
-data Outcome { text: Text = "", flagged: Int = 0 }
+data Outcome { text: Text = "", flagged: Int = 0, shelves_over: Int = 0 }
 
 // The sheets of the cart's shelves 1 to `last` have all been saved.
 spec fn has_saved(cart_number: Int, last: Int) -> Bool {
@@ -65,6 +66,7 @@ spec fn has_saved(cart_number: Int, last: Int) -> Bool {
 fn save_sheets(loading: Plan, out: Path) -> Outcome {
   proved require every cart in loading.carts { cart.has_a_shelf_for_every_part() }
   claim if succeeds { result.flagged == count_to_move(loading.carts, loading.band) }
+  claim if succeeds { result.shelves_over == count_over_a_limit(loading.carts) }
   claim if succeeds { result.text == listing.of_carts(loading.carts, loading.band) }
 
   // Each file gets the picture of its own cart's own shelf.
@@ -107,6 +109,7 @@ fn save_sheets(loading: Plan, out: Path) -> Outcome {
       outcome.flagged += sheet.flagged_parts().size
     }
 
+    outcome.shelves_over += cart_sheets.count(sheet => sheet.load.is_over())
     outcome.text.add(report.for_cart(at + 1, cart, loading.band, cart_sheets))
   }
 
@@ -119,12 +122,19 @@ spec fn has_part_to_move(loading: Plan) -> Bool {
   }
 }
 
+spec fn has_shelf_over_a_limit(loading: Plan) -> Bool {
+  any cart in loading.carts {
+    any shelf in 1..=cart.shelves_mm.size { not is_within_limits(cart, shelf) }
+  }
+}
+
 // The list is printed last, so that a reader who goes away can't leave sheets unsaved.
 fn run(options: Options) -> u8 {
   claim if succeeds {
     any plan.parse(_) returned loading {
       io.printed() == listing.of_plan(loading)
-        and result == if has_part_to_move(loading) { 1 } else { 0 }
+        and result
+          == if has_part_to_move(loading) or has_shelf_over_a_limit(loading) { 1 } else { 0 }
     }
   }
 
@@ -166,11 +176,12 @@ fn run(options: Options) -> u8 {
     }
   }
 
-  io.with_stdout(add => add(outcome.text + report.summary(outcome.flagged))) catch e {
+  summary = report.summary(outcome.flagged, outcome.shelves_over)
+  io.with_stdout(add => add(outcome.text + summary)) catch e {
     fail Failure.write_failed("the list is incomplete: {e.text()}")
   }
 
-  if outcome.flagged > 0 { 1 } else { 0 }
+  if outcome.flagged > 0 or outcome.shelves_over > 0 { 1 } else { 0 }
 }
 
 fn report_error(exit_code: u8, message: Str) -> u8 {

@@ -69,6 +69,44 @@ test "the list has names as they're written, whatever the sheets draw" with scen
   })
 }
 
+test "a shelf over a limit is listed, and the exit code is 1 with nothing flagged" with scenarios {
+  input = """
+    \{"band": \{"waist_mm": 900, "shoulder_mm": 1400}, "carts": [
+      \{"name": "A", "shelves_mm": [300, 1000], "max_grams": [5000, 8000], "parts": [
+        \{"name": "Arm", "grams": 5000, "shelf": 1, "pick": 1},
+        \{"name": "Knuckle", "grams": 8001, "shelf": 2, "pick": 2}]},
+      \{"name": "B", "shelves_mm": [1000, 1700], "max_parts": [1, 0], "parts": [
+        \{"name": "Clip", "grams": 0, "shelf": 2, "pick": 1},
+        \{"name": "Hub", "grams": 90000, "shelf": 1, "pick": 2}]}]}
+    """
+  listing = """
+    Cart A
+      Shelf 1 (300 mm, below the waist): 1 part, cart-1-shelf-1.ppm
+      Shelf 2 (1000 mm, waist to shoulder): 1 part, cart-1-shelf-2.ppm
+        OVERLOADED: 8,001 g, limit 8,000 g.
+    Cart B
+      Shelf 1 (1000 mm, waist to shoulder): 1 part, cart-2-shelf-1.ppm
+      Shelf 2 (1700 mm, above the shoulder): 1 part, cart-2-shelf-2.ppm
+        OVERFULL: 1 part, limit 0.
+    No part over 5,000 g outside the waist-to-shoulder band.
+    2 shelves over a limit.
+
+    """
+  with_tool(() => {
+    expect run_command("- out", input: input) == CommandResult { exit_code: 1, stdout: listing }
+  })
+}
+
+test "a list of limits that's too short exits with 2, and is named" with scenarios {
+  limits = `"max_grams": [9000, 9000], "max_parts": [4], "parts"`
+  with_tool(() => {
+    expect run_command("- out", input: unsafe_plan.replace(`"parts"`, limits)) == CommandResult {
+      exit_code: 2,
+      stderr: "cart-sheets: max_parts has 1 limit, but cart A has 2 shelves\n",
+    }
+  })
+}
+
 test "a plan that can't be read exits with 2" with scenarios {
   with_tool(() => {
     expect run_command("x out")

@@ -1,5 +1,6 @@
 // The printed list of parts to move.
 import printf
+import ./capacity { Load }
 import ./folder
 import ./listing
 import ./plan { Band, Cart, Part }
@@ -11,6 +12,22 @@ pub fn describe_part(part: Part) -> Text {
 }
 
 pub fn describe_place(sheet: Sheet) -> Text { "{sheet.height} mm, {sheet.zone.label}" }
+
+// Returns a sentence for each limit that the shelf is over.
+pub fn describe_excess(load: Load) -> List<Text> {
+  var sentences = List<Text>()
+  if load.max_grams is some(limit) and load.grams > limit {
+    total = load.grams.text().with_commas()
+    sentences.push("OVERLOADED: {total} g, limit {limit.with_commas()} g.")
+  }
+
+  if load.max_parts is some(limit) and load.parts > limit {
+    total = load.parts.with_noun("part", "parts")
+    sentences.push("OVERFULL: {total}, limit {limit.with_commas()}.")
+  }
+
+  sentences
+}
 
 // Says where on this cart a heavy part can go.
 pub fn advice(cart: Cart, band: Band) -> Text {
@@ -44,11 +61,13 @@ pub fn for_cart(cart_number: Int, cart: Cart, band: Band, cart_sheets: [Sheet]) 
     text.add("  Shelf {sheet.shelf} ({describe_place(sheet)}): ")
     text.add("{sheet.tiles.size.with_noun("part", "parts")}, ")
     text.add("{folder.sheet_name(cart_number, sheet.shelf)}\n")
+    for sentence in describe_excess(sheet.load) { text.add("    {sentence}\n") }
     spec above = text
     prove above
       == heading.bytes
         + listing.of_shelves(cart_number, cart, band, at)
         + listing.shelf_line(cart_number, cart, band, at + 1)
+        + listing.limit_lines(cart, at + 1)
     parts = sheet.flagged_parts()
     prove parts == listing.to_move(cart, band, at + 1) by {
       flags_pick_out_parts(sheet.tiles, cart, band)
@@ -72,11 +91,13 @@ proof fn flags_pick_out_parts(tiles: [Tile], cart: Cart, band: Band) {
   if not tiles.is_empty() { flags_pick_out_parts(tiles[..tiles.size - 1], cart, band) }
 }
 
-pub fn summary(flagged: Int) -> Text {
-  claim result == listing.total(flagged)
+pub fn summary(flagged: Int, shelves_over: Int) -> Text {
+  claim result == listing.total(flagged) + listing.total_over(shelves_over)
 
   rule = "over {reach.heavy_above_grams.with_commas()} g outside the waist-to-shoulder band"
-  if flagged == 0 { "No part {rule}.\n" } else { "{flagged.with_noun("part", "parts")} {rule}.\n" }
+  parts = if flagged == 0 { "No part" } else { flagged.with_noun("part", "parts") }
+  if shelves_over == 0 { return "{parts} {rule}.\n" }
+  "{parts} {rule}.\n{shelves_over.with_noun("shelf", "shelves")} over a limit.\n"
 }
 
 test "the advice names every shelf within the band, or says that there's none" {
@@ -85,6 +106,16 @@ test "the advice names every shelf within the band, or says that there's none" {
   expect advice(cart, band) == "Move to shelf 1 or 3."
   expect advice(Cart { ..cart, shelves_mm: [899, 1401] }, band)
     == "No shelf of this cart is within the band."
+}
+
+test "a shelf's total is exact, even if it's too large for an Int" {
+  part = Part { name: "Anvil", grams: Int.max_value(), shelf: 1, pick: 1 }
+  cart = Cart { name: "A", shelves_mm: [0], parts: List.filled(1001, part) }
+  loads = capacity.loads_of(Cart { ..cart, max_grams: [Int.max_value()], max_parts: [1000] })
+  expect describe_excess(loads[0]) == [
+    "OVERLOADED: 9,232,595,408,891,630,582,807 g, limit 9,223,372,036,854,775,807 g.",
+    "OVERFULL: 1,001 parts, limit 1,000.",
+  ]
 }
 
 test "a name can't start a line of its own or control the terminal" {

@@ -1,4 +1,5 @@
 // What each shelf's sheet shows. The picture and the printed list both come from this.
+import ./capacity { Load }
 import ./plan { Band, Cart, Millimeters, Part }
 import ./ramp { PickOrder, Step }
 import ./reach { Zone, must_flag, must_move }
@@ -7,7 +8,7 @@ import ./reach { Zone, must_flag, must_move }
 pub data Tile { part: Part, step: Step, is_flagged: Bool }
 
 // `shelf` counts from 1, and `tiles` are in pick order.
-pub data Sheet { shelf: Int, height: Millimeters, zone: Zone, tiles: List<Tile> }
+pub data Sheet { shelf: Int, height: Millimeters, zone: Zone, load: Load, tiles: List<Tile> }
 
 pub fn Sheet.parts(self) -> List<Part> { @tiles.map(tile => tile.part) }
 
@@ -26,13 +27,14 @@ pub fn Sheet.flagged_parts(self) -> List<Part> {
   @tiles.filter(tile => tile.is_flagged).map(tile => tile.part)
 }
 
-// The sheet has the shelf's height and zone, and its parts in pick order with the right ones
-// flagged.
+// The sheet has the shelf's height, zone and load, and its parts in pick order with the right
+// ones flagged.
 pub spec fn Sheet.shows(self, cart: Cart, band: Band, shelf: Int) -> Bool {
   @shelf == shelf
     and cart.shelves_mm.get(shelf - 1) == @height
     and (@zone is :low) == (@height < band.waist_mm)
     and (@zone is :high) == (@height > band.shoulder_mm)
+    and @load.is_of(cart, shelf)
     and @tiles.map(tile => tile.part) == cart.shelf_in_pick_order(shelf)
     and every tile in @tiles { tile.is_flagged == must_move(tile.part, cart, band) }
 }
@@ -95,7 +97,8 @@ pub fn for_cart(cart: Cart, band: Band) -> List<Sheet> {
     if a <= b { ramp.steps_follow_picks(order, a, b) }
   }
 
-  cart_sheets = List.filled_by(cart.shelves_mm.size, at => for_shelf(cart, band, order, at + 1))
+  loads = capacity.loads_of(cart)
+  cart_sheets = List.filled_by(loads.size, at => for_shelf(cart, band, order, at + 1, loads[at]))
   proof flags_add_up(cart, band, cart_sheets)
   cart_sheets
 }
@@ -124,8 +127,9 @@ pub fn pick_order(cart: Cart) -> PickOrder {
   PickOrder.of(cart.parts.map(part => part.pick))
 }
 
-fn for_shelf(cart: Cart, band: Band, order: PickOrder, shelf: Int) -> Sheet {
+fn for_shelf(cart: Cart, band: Band, order: PickOrder, shelf: Int, load: Load) -> Sheet {
   require 1 <= shelf <= cart.shelves_mm.size
+  proved require load.is_of(cart, shelf)
   proved require every part in cart.parts { order.picks.has(part.pick) }
   claim every tile in result.tiles {
     order.picks.has(tile.part.pick) and tile.step == order.step(tile.part.pick)
@@ -150,7 +154,7 @@ fn for_shelf(cart: Cart, band: Band, order: PickOrder, shelf: Int) -> Sheet {
   })
 
   prove tiles.map(tile => tile.part) == parts
-  Sheet { shelf, height, zone, tiles }
+  Sheet { shelf, height, zone, load, tiles }
 }
 
 fn parts_on(cart: Cart, shelf: Int) -> List<Part> {
