@@ -1,5 +1,5 @@
 // Lays out and draws a whole sheet.
-import shading { white }
+import shading { Rgb, white }
 import ./canvas { Canvas, Rect }
 import ./deck
 import ./lettering { write }
@@ -29,7 +29,8 @@ pub fn draw(cart: Cart, band: Band, sheet: Sheet) -> Canvas {
   shelf = deck_area(sheet)
   side = Rect { x: margin, y: shelf.y, width: side_view.width, height: side_view.height }
   legend = Rect { ..shelf, y: max(shelf.bottom(), side.bottom()) + 16, height: legend_height }
-  lines = flag_lines(cart, band, sheet)
+  excess = report.describe_excess(sheet.load)
+  lines = excess + flag_lines(cart, band, sheet)
   list = Rect { ..shelf, y: legend.bottom() + 12, height: lines.size * line_height }
 
   var canvas = Canvas(width, list.bottom() + margin / 2, paper)
@@ -38,7 +39,8 @@ pub fn draw(cart: Cart, band: Band, sheet: Sheet) -> Canvas {
   deck.draw(edit canvas, sheet, shelf)
   draw_legend(edit canvas, cart, legend)
   for at, line in lines {
-    write(edit canvas, line, list.strip(at * line_height, 18), flag_red)
+    color = if at < excess.size { ink } else { flag_red }
+    write(edit canvas, line, list.strip(at * line_height, 18), color)
   }
 
   canvas
@@ -50,14 +52,25 @@ fn draw_heading(edit canvas: Canvas, cart: Cart, sheet: Sheet) {
   write(edit canvas, "Cart: {cart.name}", titles.strip(0, 36), ink)
   place = "Shelf {sheet.shelf} of {cart.shelves_mm.size}: {report.describe_place(sheet)}"
   write(edit canvas, place, titles.strip(46, 18), faint_ink)
+  draw_badge(edit canvas, sheet, badge)
+}
 
+fn draw_badge(edit canvas: Canvas, sheet: Sheet, badge: Rect) {
   flagged = sheet.flagged_parts().size
-  if flagged == 0 {
+  var warnings = List<(Text, Rgb)>()
+  if flagged > 0 { warnings.push(("{flagged} TO MOVE", flag_red)) }
+  if sheet.load.is_over() { warnings.push(("OVER A LIMIT", ink)) }
+  if warnings.is_empty() {
     canvas.outline(badge, 2, faint_ink)
     write(edit canvas, "Nothing to move", badge.strip(23, 18), faint_ink, :center)
-  } else {
-    canvas.fill(badge, flag_red)
-    write(edit canvas, "{flagged} TO MOVE", badge.strip(20, 27), white, :center)
+    return
+  }
+
+  height = badge.height / warnings.size
+  for at, (text, color) in warnings {
+    share = badge.strip(at * height, height)
+    canvas.fill(share, color)
+    write(edit canvas, text, share.strip(height / 2 - 10, 27), white, :center)
   }
 }
 

@@ -1,5 +1,4 @@
 // These tests read the pixels back from the PPM file.
-import shading { Rgb }
 import ./plan { Band, Part }
 import ./ramp
 import ./reading { Image, is_red }
@@ -326,4 +325,35 @@ test "a long name doesn't push the pick or the weight out of the foot's list" {
   image = image_of(cart, sheet)
   expect image.lines_in(foot_of(image, sheet))[1]
     == "- pick 4: {"x".repeat(66)}...{"x".repeat(66)}, 7,200 g"
+}
+
+test "a shelf over a limit says so in its badge and at its foot, and nothing is red" {
+  overloaded: Text = "OVERLOADED: 9,000 g, limit 8,999 g."
+  overfull: Text = "OVERFULL: 2 parts, limit 1."
+  (max_grams, max_parts, badge, foot): (Int, Int, Str, List<Text>) = each(
+    (9000, 2, "Nothing to move", []),
+    (8999, 2, "OVER A LIMIT", [overloaded]),
+    (9000, 1, "OVER A LIMIT", [overfull]),
+    (8999, 1, "OVER A LIMIT", [overloaded, overfull]),
+  )
+
+  cart = Cart { ..cart_with(300, [5000, 4000]), max_grams: [max_grams], max_parts: [max_parts] }
+  sheet = sheets.for_cart(cart, band)[0]
+  image = image_of(cart, sheet)
+  expect badge_of(image) == [badge]
+  expect image.lines_in(foot_of(image, sheet)) == foot
+  expect not image.has_red()
+}
+
+test "a shelf that's over a limit and has a flagged part says both" {
+  cart = Cart { ..cart_with(300, [6000]), max_parts: [0] }
+  sheet = sheets.for_cart(cart, band)[0]
+  image = image_of(cart, sheet)
+  halves = [24, 54].map(y => image.lines_in(Rect { x: 940, y, width: 232, height: 30 }))
+  expect halves == [["1 TO MOVE"], ["OVER A LIMIT"]]
+  expect image.lines_in(foot_of(image, sheet)) == [
+    "OVERFULL: 1 part, limit 0.",
+    "Too heavy for this height. No shelf of this cart is within the band.",
+    "- pick 1: Part, 6,000 g",
+  ]
 }
