@@ -22,6 +22,10 @@ pub spec fn is_within_limits(cart: Cart, shelf: Int) -> Bool {
   allows(cart, shelf, grams_on(cart, shelf), count_on(cart, shelf))
 }
 
+pub spec fn fits(part: Part, cart: Cart, shelf: Int) -> Bool {
+  allows(cart, shelf, grams_on(cart, shelf) + part.grams, count_on(cart, shelf) + 1)
+}
+
 pub spec fn shelves_over_a_limit(cart: Cart) -> Int {
   range_list(0, cart.shelves_mm.size).count(at => not is_within_limits(cart, at + 1))
 }
@@ -47,6 +51,8 @@ pub fn Load.is_over(self) -> Bool {
 pub fn Load.with_part(self, grams: Grams) -> Load {
   Load { ..self, grams: @grams + grams, parts: @parts + 1 }
 }
+
+pub fn Load.has_room_for(self, grams: Grams) -> Bool { not @with_part(grams).is_over() }
 
 // Returns one for each shelf.
 pub fn loads_of(cart: Cart) -> List<Load> {

@@ -1,7 +1,7 @@
 // What the printed list has to say, byte for byte, worked out straight from the plan. It's only for
 // claims, and shares no code with the sheets or with report.stet, which it checks.
 import printf
-import ./capacity { count_on, count_over_a_limit, gram_limit, grams_on, part_limit }
+import ./capacity { count_on, count_over_a_limit, fits, gram_limit, grams_on, part_limit }
 import ./plan { Band, Cart, Part, Plan }
 import ./reach { count_to_move, must_move }
 
@@ -86,24 +86,30 @@ pub spec fn flag_lines(parts: [Part], cart: Cart, band: Band) -> [u8] {
     + "    FLAGGED pick {part.pick}: {printf.replace_control_chars(part.name)}, ".bytes
     + decimal_with_commas(part.grams)
     + " g. ".bytes
-    + advice(cart, band)
+    + advice(part, cart, band)
     + "\n".bytes
 }
 
-pub spec fn advice(cart: Cart, band: Band) -> [u8] {
-  shelves = shelves_in_band(cart.shelves_mm, band)
-  if shelves.is_empty() { return "No shelf of this cart is within the band.".bytes }
+pub spec fn advice(part: Part, cart: Cart, band: Band) -> [u8] {
+  if not cart.shelves_mm.any(height => band.waist_mm <= height <= band.shoulder_mm) {
+    return "No shelf of this cart is within the band.".bytes
+  }
+
+  shelves = shelves_with_room(part, cart, band, cart.shelves_mm.size)
+  if shelves.is_empty() { return "No shelf within the band has room.".bytes }
   "Move to shelf ".bytes + shelves + ".".bytes
 }
 
-pub spec fn shelves_in_band(heights: [Int], band: Band) -> [u8] {
-  height = heights.last() else return []
-  earlier = shelves_in_band(heights[..heights.size - 1], band)
-  if not band.waist_mm <= height <= band.shoulder_mm { return earlier }
+// Those of shelves 1 to `last` that are within the band, and where the part fits.
+pub spec fn shelves_with_room(part: Part, cart: Cart, band: Band, last: Int) -> [u8] {
+  if not 1 <= last <= cart.shelves_mm.size { return [] }
+  earlier = shelves_with_room(part, cart, band, last - 1)
+  if not band.waist_mm <= cart.shelves_mm[last - 1] <= band.shoulder_mm { return earlier }
+  if not fits(part, cart, last) { return earlier }
   if earlier.is_empty() {
-    signed_decimal(heights.size)
+    signed_decimal(last)
   } else {
-    earlier + " or ".bytes + signed_decimal(heights.size)
+    earlier + " or ".bytes + signed_decimal(last)
   }
 }
 

@@ -97,6 +97,36 @@ test "a shelf over a limit is listed, and the exit code is 1 with nothing flagge
   })
 }
 
+test "a flagged part is only sent to the shelves where it fits" with scenarios {
+  input = """
+    \{"band": \{"waist_mm": 900, "shoulder_mm": 1400}, "carts": [
+      \{"name": "A", "shelves_mm": [300, 1000, 1300],
+        "max_grams": [20000, 15000, 10000], "max_parts": [2, 2, 2], "parts": [
+        \{"name": "Disc", "grams": 7000, "shelf": 1, "pick": 2},
+        \{"name": "Strut", "grams": 8001, "shelf": 1, "pick": 3},
+        \{"name": "Hub", "grams": 6000, "shelf": 1, "pick": 1},
+        \{"name": "Knuckle", "grams": 8000, "shelf": 2, "pick": 4},
+        \{"name": "Pads", "grams": 4000, "shelf": 3, "pick": 5}]}]}
+    """
+  listing = """
+    Cart A
+      Shelf 1 (300 mm, below the waist): 3 parts, cart-1-shelf-1.ppm
+        OVERLOADED: 21,001 g, limit 20,000 g.
+        OVERFULL: 3 parts, limit 2.
+        FLAGGED pick 1: Hub, 6,000 g. Move to shelf 2 or 3.
+        FLAGGED pick 2: Disc, 7,000 g. Move to shelf 2.
+        FLAGGED pick 3: Strut, 8,001 g. No shelf within the band has room.
+      Shelf 2 (1000 mm, waist to shoulder): 1 part, cart-1-shelf-2.ppm
+      Shelf 3 (1300 mm, waist to shoulder): 1 part, cart-1-shelf-3.ppm
+    3 parts over 5,000 g outside the waist-to-shoulder band.
+    1 shelf over a limit.
+
+    """
+  with_tool(() => {
+    expect run_command("- out", input: input) == CommandResult { exit_code: 1, stdout: listing }
+  })
+}
+
 test "a list of limits that's too short exits with 2, and is named" with scenarios {
   limits = `"max_grams": [9000, 9000], "max_parts": [4], "parts"`
   with_tool(() => {

@@ -1,6 +1,7 @@
 // Lays out and draws a whole sheet.
 import shading { Rgb, white }
 import ./canvas { Canvas, Rect }
+import ./capacity
 import ./deck
 import ./lettering { write }
 import ./palette { faint_ink, flag_red, ink, paper }
@@ -94,10 +95,16 @@ fn draw_legend(edit canvas: Canvas, cart: Cart, area: Rect) {
   }
 }
 
-// The sheet lists its own flagged parts, so that it can be used without the printed list.
+// The sheet lists its own flagged parts, so that it can be used without the printed list. Those
+// with the same advice go together under it.
 fn flag_lines(cart: Cart, band: Band, sheet: Sheet) -> List<Text> {
-  parts = sheet.flagged_parts()
-  if parts.is_empty() { return [] }
-  ["Too heavy for this height. {report.advice(cart, band)}"]
-    + parts.map(part => "- {report.describe_part(part)}")
+  loads = capacity.loads_of(cart)
+  groups = sheet.flagged_parts().group_by(part => report.advice(part, cart, band, loads))
+  var lines = List<Text>()
+  for advice, parts in groups {
+    lines.push("Too heavy for this height. {advice}")
+    for part in parts { lines.push("- {report.describe_part(part)}") }
+  }
+
+  lines
 }

@@ -30,18 +30,26 @@ pub fn describe_excess(load: Load) -> List<Text> {
 }
 
 // Says where on this cart a heavy part can go.
-pub fn advice(cart: Cart, band: Band) -> Text {
-  claim result == listing.advice(cart, band)
+pub fn advice(part: Part, cart: Cart, band: Band, loads: [Load]) -> Text {
+  proved require loads.size == cart.shelves_mm.size
+  proved require every at, load in loads { load.is_of(cart, at + 1) }
+  claim result == listing.advice(part, cart, band)
+
+  if not cart.shelves_mm.any(height => reach.zone(band, height) is :safe) {
+    return "No shelf of this cart is within the band."
+  }
 
   var shelves = List<Text>()
   for at, height in cart.shelves_mm {
-    invariant shelves.join(" or ") == listing.shelves_in_band(cart.shelves_mm[..at], band)
-    invariant shelves.is_empty() == listing.shelves_in_band(cart.shelves_mm[..at], band).is_empty()
+    invariant shelves.join(" or ") == listing.shelves_with_room(part, cart, band, at)
+    invariant shelves.is_empty() == listing.shelves_with_room(part, cart, band, at).is_empty()
 
-    if reach.zone(band, height) is :safe { shelves.push("{at + 1}") }
+    if reach.zone(band, height) is :safe and loads[at].has_room_for(part.grams) {
+      shelves.push("{at + 1}")
+    }
   }
 
-  if shelves.is_empty() { return "No shelf of this cart is within the band." }
+  if shelves.is_empty() { return "No shelf within the band has room." }
   "Move to shelf {shelves.join(" or ")}."
 }
 
@@ -50,6 +58,7 @@ pub fn for_cart(cart_number: Int, cart: Cart, band: Band, cart_sheets: [Sheet]) 
   proved require every at, sheet in cart_sheets { sheet.shows(cart, band, at + 1) }
   claim result == listing.of_cart(cart_number, cart, band)
 
+  loads = cart_sheets.map(sheet => sheet.load)
   var text = "Cart {printf.replace_control_chars(cart.name)}\n"
   spec heading = text
   for at, sheet in cart_sheets {
@@ -76,7 +85,7 @@ pub fn for_cart(cart_number: Int, cart: Cart, band: Band, cart_sheets: [Sheet]) 
     for done, part in parts {
       invariant text == above.bytes + listing.flag_lines(parts[..done], cart, band)
 
-      text.add("    FLAGGED {describe_part(part)}. {advice(cart, band)}\n")
+      text.add("    FLAGGED {describe_part(part)}. {advice(part, cart, band, loads)}\n")
     }
   }
 
@@ -103,8 +112,11 @@ pub fn summary(flagged: Int, shelves_over: Int) -> Text {
 test "the advice names every shelf within the band, or says that there's none" {
   band = Band { waist_mm: 900, shoulder_mm: 1400 }
   cart = Cart { name: "A", shelves_mm: [1400, 300, 900], parts: [] }
-  expect advice(cart, band) == "Move to shelf 1 or 3."
-  expect advice(Cart { ..cart, shelves_mm: [899, 1401] }, band)
+  hub = Part { name: "Hub", grams: 6000, shelf: 2, pick: 1 }
+  expect advice(hub, cart, band, capacity.loads_of(cart)) == "Move to shelf 1 or 3."
+
+  outside = Cart { ..cart, shelves_mm: [899, 1401] }
+  expect advice(hub, outside, band, capacity.loads_of(outside))
     == "No shelf of this cart is within the band."
 }
 
