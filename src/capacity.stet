@@ -52,6 +52,10 @@ pub fn Load.with_part(self, grams: Grams) -> Load {
   Load { ..self, grams: @grams + grams, parts: @parts + 1 }
 }
 
+pub fn Load.without_part(self, grams: Grams) -> Load {
+  Load { ..self, grams: @grams - grams, parts: @parts - 1 }
+}
+
 pub fn Load.has_room_for(self, grams: Grams) -> Bool { not @with_part(grams).is_over() }
 
 // Returns one for each shelf.
