@@ -54,7 +54,40 @@ fn Layout.move(edit self, index: Int, to: Int) {
 
 fn Layout.take_turn(edit self, heavy: Int, cart: Cart, band: Band) {
   targets = nearest_first(cart, @spots[heavy].shelf, band, in_band: true)
-  if @first_with_room(targets, heavy) is some(shelf) { @move(heavy, shelf) }
+  if @first_with_room(targets, heavy) is some(shelf) { return @move(heavy, shelf) }
+
+  for shelf in targets {
+    // The part moves first, so that those that give way can use the room that it leaves.
+    var trial = self
+    trial.move(heavy, shelf)
+    trial.relieve(shelf, nearest_first(cart, shelf, band, in_band: false))
+    if not trial.loads[shelf - 1].is_over() {
+      self = trial
+      return
+    }
+  }
+}
+
+// Moves light parts to the `outside` shelves until this one is within its limits, or none can go.
+// One pass will do: those shelves only fill up, so a part that can't give way now never can.
+fn Layout.relieve(edit self, shelf: Int, outside: [Int]) {
+  light = @heaviest_first(spot => spot.shelf == shelf and spot.grams <= reach.heavy_above_grams)
+  for at, heaviest in light {
+    if not @loads[shelf - 1].is_over() { return }
+    if @first_with_room(outside, heaviest) is none { continue }
+
+    giver = @lightest_that_is_enough(shelf, light[at..]) else heaviest
+    to = @first_with_room(outside, giver) else panic("a lighter part fits where a heavier one does")
+    @move(giver, to)
+  }
+}
+
+// Of some parts that come heaviest first, returns the lightest whose going would bring the shelf
+// within its limits.
+fn Layout.lightest_that_is_enough(self, shelf: Int, parts: [Int]) -> Int? {
+  load = @loads[shelf - 1]
+  enough = parts.partition_point(index => not load.without_part(@spots[index].grams).is_over())
+  parts[..enough].min_by(index => @spots[index].grams)
 }
 
 // Returns the shelves within the band, or those outside it. Ties go to the lower number.
