@@ -1,0 +1,50 @@
+// The file that a rearranged plan is saved in.
+import json
+import ./plan { Plan }
+
+const blank = ascii_set(" \t\r\n")
+const digits = ascii_set("0123456789")
+
+// Returns the plan's file with the rearranged plan's shelf numbers. All else is copied, and not
+// encoded again, so that the planner's layout and order of fields are kept.
+pub fn contents(source: [u8], rearranged: Plan) -> List<u8> {
+  claim json.decode_strict<Plan>(result) returns reread and reread == rearranged
+
+  shelves = rearranged.carts.flat_map(cart => cart.parts.map(part => part.shelf))
+  var file = List<u8>(), copied = 0
+  for index, start in shelf_offsets(source) {
+    file.extend(source[copied..start])
+    file.extend("{shelves[index]}")
+    copied = source.skip(start, digits)
+  }
+
+  file.extend(source[copied..])
+  reread = json.decode_strict<Plan>(file) catch _ { panic("the new plan can't be read") }
+  if reread != rearranged { panic("the new plan isn't the rearranged one") }
+  file
+}
+
+// Returns where each `shelf` value starts. A plan that was accepted has one for each part, in the
+// plan's order, and no others.
+fn shelf_offsets(source: [u8]) -> List<Int> {
+  var offsets = List<Int>(), at = 0
+  while source[at..].find('"') is some(distance) {
+    start = at + distance
+    end = end_of_string(source, start)
+    at = source.skip(end, blank)
+    if source[at] == ':' and json.unquote(source[start..end].utf8_lossy()) == "shelf" {
+      offsets.push(source.skip(at + 1, blank))
+    }
+  }
+
+  offsets
+}
+
+fn end_of_string(source: [u8], start: Int) -> Int {
+  var at = start + 1
+  while source[at] != '"' {
+    at += if source[at] == '\\' { 2 } else { 1 }
+  }
+
+  at + 1
+}
