@@ -5,20 +5,53 @@ import ./capacity { count_on, count_over_a_limit, fits, gram_limit, grams_on, pa
 import ./plan { Band, Cart, Part, Plan }
 import ./reach { count_to_move, must_move }
 
-pub spec fn of_plan(loading: Plan) -> [u8] {
-  of_carts(loading.carts, loading.band)
+// `given` is the plan as it was read, and `loading` is the same plan after any rearranging.
+pub spec fn of_plan(given: Plan, loading: Plan) -> [u8] {
+  of_carts(given.carts, loading.carts, loading.band)
     + total(count_to_move(loading.carts, loading.band))
     + total_over(count_over_a_limit(loading.carts))
 }
 
-pub spec fn of_carts(carts: [Cart], band: Band) -> [u8] {
+pub spec fn of_carts(given: [Cart], carts: [Cart], band: Band) -> [u8] {
   last = carts.last() else return []
-  of_carts(carts[..carts.size - 1], band) + of_cart(carts.size, last, band)
+  as_given = given.get(carts.size - 1) else return []
+  of_carts(given, carts[..carts.size - 1], band) + of_cart(carts.size, as_given, last, band)
 }
 
-pub spec fn of_cart(cart_number: Int, cart: Cart, band: Band) -> [u8] {
+pub spec fn of_cart(cart_number: Int, given: Cart, cart: Cart, band: Band) -> [u8] {
   "Cart {printf.replace_control_chars(cart.name)}\n".bytes
+    + move_lines(moved(given, cart), given, cart)
     + of_shelves(cart_number, cart, band, cart.shelves_mm.size)
+}
+
+pub spec fn has_moved(index: Int, given: Cart, cart: Cart) -> Bool {
+  given.parts.get(index)?.shelf != cart.parts.get(index)?.shelf
+}
+
+// The indexes of the parts whose shelf has changed, in pick order.
+pub spec fn moved(given: Cart, cart: Cart) -> [Int] {
+  // Each is there once, and no other is.
+  claim is_permutation(
+    result,
+    range_list(0, cart.parts.size).filter(index => has_moved(index, given, cart)),
+  )
+
+  range_list(0, cart.parts.size)
+    .filter(index => has_moved(index, given, cart))
+    .sorted_by(index => cart.pick_at(index))
+}
+
+pub spec fn move_lines(indexes: [Int], given: Cart, cart: Cart) -> [u8] {
+  index = indexes.last() else return []
+  move_lines(indexes[..indexes.size - 1], given, cart) + move_line(index, given, cart)
+}
+
+pub spec fn move_line(index: Int, given: Cart, cart: Cart) -> [u8] {
+  as_given = given.parts.get(index) else return []
+  part = cart.parts.get(index) else return []
+  "  MOVED pick {part.pick}: {printf.replace_control_chars(part.name)}, ".bytes
+    + decimal_with_commas(part.grams)
+    + " g, from shelf {as_given.shelf} to shelf {part.shelf}.\n".bytes
 }
 
 // The lines for shelves 1 to `last`.

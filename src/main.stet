@@ -63,11 +63,14 @@ spec fn has_saved(cart_number: Int, last: Int) -> Bool {
   }
 }
 
-fn save_sheets(loading: Plan, out: Path) -> Outcome {
+// `given` is the plan before any rearranging.
+fn save_sheets(given: Plan, loading: Plan, out: Path) -> Outcome {
   proved require every cart in loading.carts { cart.has_a_shelf_for_every_part() }
   claim if succeeds { result.flagged == count_to_move(loading.carts, loading.band) }
   claim if succeeds { result.shelves_over == count_over_a_limit(loading.carts) }
-  claim if succeeds { result.text == listing.of_carts(loading.carts, loading.band) }
+  claim if succeeds {
+    result.text == listing.of_carts(given.carts, loading.carts, loading.band)
+  }
 
   // Each file gets the picture of its own cart's own shelf.
   claim before folder.save_sheet(_, number, shelf, ppm) {
@@ -85,7 +88,7 @@ fn save_sheets(loading: Plan, out: Path) -> Outcome {
     invariant outcome.flagged == count_to_move(loading.carts[..at], loading.band)
 
     // The earlier carts are all listed.
-    invariant outcome.text == listing.of_carts(loading.carts[..at], loading.band)
+    invariant outcome.text == listing.of_carts(given.carts, loading.carts[..at], loading.band)
 
     // Their sheets are all saved.
     invariant every earlier in 0..at {
@@ -110,7 +113,7 @@ fn save_sheets(loading: Plan, out: Path) -> Outcome {
     }
 
     outcome.shelves_over += cart_sheets.count(sheet => sheet.load.is_over())
-    outcome.text.add(report.for_cart(at + 1, cart, loading.band, cart_sheets))
+    outcome.text.add(report.for_cart(at + 1, given.carts[at], cart, loading.band, cart_sheets))
   }
 
   outcome
@@ -132,7 +135,7 @@ spec fn has_shelf_over_a_limit(loading: Plan) -> Bool {
 fn run(options: Options) -> u8 {
   claim if succeeds {
     any plan.parse(_) returned loading {
-      io.printed() == listing.of_plan(loading)
+      io.printed() == listing.of_plan(loading, loading)
         and result
           == if has_part_to_move(loading) or has_shelf_over_a_limit(loading) { 1 } else { 0 }
     }
@@ -156,7 +159,7 @@ fn run(options: Options) -> u8 {
   }
 
   // A run that can't save every sheet prints no list.
-  claim before save_sheets(loading, _) {
+  claim before save_sheets(_, loading, _) {
     any plan.parse(_) returned parsed { loading == parsed }
   }
 
@@ -168,7 +171,7 @@ fn run(options: Options) -> u8 {
   loading = plan.parse(source.bytes) catch e { fail Failure.bad_input(e.message) }
   outcome = {
     _lock = folder.prepare(options.out.path(), source.file)
-    save_sheets(loading, options.out.path())
+    save_sheets(loading, loading, options.out.path())
   } catch e {
     fail match e {
       folder.HoldsPlan(_) => Failure.bad_input("the plan has a sheet's name, and would be replaced")

@@ -55,6 +55,16 @@ pub spec fn Cart.shelf_in_pick_order(self, shelf: Int) -> [Part] {
   @parts.filter(part => part.shelf == shelf).sorted_by(part => part.pick)
 }
 
+pub spec fn Cart.pick_at(self, index: Int) -> Int { @parts.get(index)?.pick else 0 }
+
+// Returns the indexes of the chosen parts. Ties keep the plan's order.
+pub fn Cart.in_pick_order(self, is_chosen: fn(Int) -> Bool) -> List<Int> {
+  List
+    .filled_by(@parts.size, index => index)
+    .filter(is_chosen)
+    .sorted_by(index => @parts[index].pick)
+}
+
 // Unknown fields are refused, since a misspelled or made-up one would otherwise be ignored.
 pub fn parse(source: [u8]) -> Plan {
   claim if succeeds { result.is_sound() }

@@ -53,13 +53,20 @@ pub fn advice(part: Part, cart: Cart, band: Band, loads: [Load]) -> Text {
   "Move to shelf {shelves.join(" or ")}."
 }
 
-pub fn for_cart(cart_number: Int, cart: Cart, band: Band, cart_sheets: [Sheet]) -> Text {
+// `given` is the cart before any rearranging.
+pub fn for_cart(
+  cart_number: Int,
+  given: Cart,
+  cart: Cart,
+  band: Band,
+  cart_sheets: [Sheet],
+) -> Text {
   proved require cart_sheets.size == cart.shelves_mm.size
   proved require every at, sheet in cart_sheets { sheet.shows(cart, band, at + 1) }
-  claim result == listing.of_cart(cart_number, cart, band)
+  claim result == listing.of_cart(cart_number, given, cart, band)
 
   loads = cart_sheets.map(sheet => sheet.load)
-  var text = "Cart {printf.replace_control_chars(cart.name)}\n"
+  var text = "Cart {printf.replace_control_chars(cart.name)}\n" + moves(given, cart)
   spec heading = text
   for at, sheet in cart_sheets {
     invariant text == heading.bytes + listing.of_shelves(cart_number, cart, band, at)
@@ -87,6 +94,18 @@ pub fn for_cart(cart_number: Int, cart: Cart, band: Band, cart_sheets: [Sheet]) 
 
       text.add("    FLAGGED {describe_part(part)}. {advice(part, cart, band, loads)}\n")
     }
+  }
+
+  text
+}
+
+fn moves(given: Cart, cart: Cart) -> Text {
+  claim result == listing.move_lines(listing.moved(given, cart), given, cart)
+
+  var text = ""
+  for index in cart.in_pick_order(index => cart.parts[index].shelf != given.parts[index].shelf) {
+    (from, part) = (given.parts[index].shelf, cart.parts[index])
+    text.add("  MOVED {describe_part(part)}, from shelf {from} to shelf {part.shelf}.\n")
   }
 
   text
@@ -127,6 +146,27 @@ test "a shelf's total is exact, even if it's too large for an Int" {
   expect describe_excess(loads[0]) == [
     "OVERLOADED: 9,232,595,408,891,630,582,807 g, limit 9,223,372,036,854,775,807 g.",
     "OVERFULL: 1,001 parts, limit 1,000.",
+  ]
+}
+
+test "each moved part is listed once, in pick order and then the plan's, even if it has a twin" {
+  hub = Part { name: "Hub", grams: 6000, shelf: 1, pick: 7 }
+  parts: List<Part> = [
+    Part { ..hub, shelf: 3 },
+    hub,
+    hub,
+    hub,
+    Part { ..hub, name: "Cap", pick: 2 },
+  ]
+  given = Cart { name: "A", shelves_mm: [300, 1000, 1600], parts }
+  var cart = copy given
+  for index in [0, 1, 3, 4] { cart.parts[index].shelf = 2 }
+  expect moves(given, given) == ""
+  expect moves(given, cart).lines() == [
+    "  MOVED pick 2: Cap, 6,000 g, from shelf 1 to shelf 2.",
+    "  MOVED pick 7: Hub, 6,000 g, from shelf 3 to shelf 2.",
+    "  MOVED pick 7: Hub, 6,000 g, from shelf 1 to shelf 2.",
+    "  MOVED pick 7: Hub, 6,000 g, from shelf 1 to shelf 2.",
   ]
 }
 
