@@ -36,6 +36,9 @@ pub fn draw(edit canvas: Canvas, sheet: Sheet, area: Rect) {
   for index, tile in sheet.tiles {
     draw_box(edit canvas, tile, cell(area, index))
     if tile.is_flagged { draw_flag(edit canvas, cell(area, index)) }
+    if tile.moved_from is some(shelf) {
+      draw_tab(edit canvas, "FROM {shelf}", cell(area, index), ink)
+    }
   }
 }
 
@@ -110,7 +113,12 @@ fn draw_top_and_side(edit canvas: Canvas, front: Rect, color: Rgb) {
 // The word is there for a gray print, and for people who can't tell red apart.
 fn draw_flag(edit canvas: Canvas, space: Rect) {
   canvas.outline(space, flag_thickness, flag_red)
-  tab = Rect { ..space, width: 72, height: 24 }
-  canvas.fill(tab, flag_red)
-  write(edit canvas, "MOVE", tab.strip(5, 18), white, :center)
+  draw_tab(edit canvas, "MOVE", space, flag_red)
+}
+
+// A box needs only one tab, since a part that has moved is never flagged.
+fn draw_tab(edit canvas: Canvas, text: Str, space: Rect, color: Rgb) {
+  tab = Rect { ..space, width: 2 * lettering.cell_width * (text.size + 2), height: 24 }
+  canvas.fill(tab, color)
+  write(edit canvas, text, tab.strip(5, 18), white, :center)
 }

@@ -75,7 +75,8 @@ fn save_sheets(given: Plan, loading: Plan, out: Path) -> Outcome {
   // Each file gets the picture of its own cart's own shelf.
   claim before folder.save_sheet(_, number, shelf, ppm) {
     loading.carts.get(number - 1) is some(cart)
-      and sheets.for_cart(cart, loading.band).get(shelf - 1) is some(sheet)
+      and given.carts.get(number - 1) is some(as_given)
+      and sheets.for_cart(cart, loading.band, as_given).get(shelf - 1) is some(sheet)
       and ppm == picture.draw(cart, loading.band, sheet).to_ppm()
   }
 
@@ -95,7 +96,7 @@ fn save_sheets(given: Plan, loading: Plan, out: Path) -> Outcome {
       has_saved(earlier + 1, loading.carts[earlier].shelves_mm.size)
     }
 
-    cart_sheets = sheets.for_cart(cart, loading.band)
+    cart_sheets = sheets.for_cart(cart, loading.band, given.carts[at])
     for done, sheet in cart_sheets {
       invariant outcome.flagged
         == count_to_move(loading.carts[..at], loading.band)

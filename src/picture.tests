@@ -377,3 +377,23 @@ test "the foot puts each flagged part under the shelves that have room for it" {
     "- pick 3: Part, 7,001 g",
   ]
 }
+
+test "a moved part's box is tagged with its old shelf, not in red, and its twin's isn't" {
+  hub = Part { name: "Hub", grams: 6000, shelf: 1, pick: 2 }
+  parts: List<Part> = [hub, hub, hub, Part { ..hub, grams: 5000, pick: 1 }]
+  cart = Cart { name: "A", shelves_mm: List.filled(120, 1000), parts }
+  var given = copy cart
+  given.parts[1].shelf = 120
+  given.parts[3].shelf = 2
+
+  sheet = sheets.for_cart(cart, band, given)[0]
+  image = image_of(cart, sheet)
+  tabs = List.filled_by(4, index => {
+    width = if index == 2 { 120 } else { 96 }
+    image.lines_in(Rect { ..deck.cell(deck_area(sheet), index), width, height: 24 }).join(" ")
+  })
+
+  expect tabs == ["FROM 2", "", "FROM 120", ""]
+  expect label_of(image, sheet, 2) == ["#2", "Hub", "6,000 g"]
+  expect not image.has_red()
+}

@@ -4,8 +4,8 @@ import ./plan { Band, Cart, Millimeters, Part }
 import ./ramp { PickOrder, Step }
 import ./reach { Zone, must_flag, must_move }
 
-// One part as it's drawn.
-pub data Tile { part: Part, step: Step, is_flagged: Bool }
+// One part as it's drawn. `moved_from` is its old shelf, if rearranging has moved it.
+pub data Tile { part: Part, step: Step, is_flagged: Bool, moved_from: Int? }
 
 // `shelf` counts from 1, and `tiles` are in pick order.
 pub data Sheet { shelf: Int, height: Millimeters, zone: Zone, load: Load, tiles: List<Tile> }
@@ -45,8 +45,8 @@ spec fn ends_are_kept(cart: Cart, pick: Int, step: Int) -> Bool {
   step == ramp.last_step or cart.parts.any(part => pick < part.pick)
 }
 
-// Returns a sheet for every shelf, even an empty one.
-pub fn for_cart(cart: Cart, band: Band) -> List<Sheet> {
+// Returns a sheet for every shelf, even an empty one. `given` is the cart before any rearranging.
+pub fn for_cart(cart: Cart, band: Band, given: read Cart? = none) -> List<Sheet> {
   proved require cart.has_a_shelf_for_every_part()
   claim result.size == cart.shelves_mm.size
   claim every at, sheet in result {
@@ -98,7 +98,10 @@ pub fn for_cart(cart: Cart, band: Band) -> List<Sheet> {
   }
 
   loads = capacity.loads_of(cart)
-  cart_sheets = List.filled_by(loads.size, at => for_shelf(cart, band, order, at + 1, loads[at]))
+  cart_sheets = List.filled_by(loads.size, at => {
+    for_shelf(given else cart, cart, band, order, at + 1, loads[at])
+  })
+
   proof flags_add_up(cart, band, cart_sheets)
   cart_sheets
 }
@@ -127,7 +130,14 @@ pub fn pick_order(cart: Cart) -> PickOrder {
   PickOrder.of(cart.parts.map(part => part.pick))
 }
 
-fn for_shelf(cart: Cart, band: Band, order: PickOrder, shelf: Int, load: Load) -> Sheet {
+fn for_shelf(
+  given: Cart,
+  cart: Cart,
+  band: Band,
+  order: PickOrder,
+  shelf: Int,
+  load: Load,
+) -> Sheet {
   require 1 <= shelf <= cart.shelves_mm.size
   proved require load.is_of(cart, shelf)
   proved require every part in cart.parts { order.picks.has(part.pick) }
@@ -146,27 +156,15 @@ fn for_shelf(cart: Cart, band: Band, order: PickOrder, shelf: Int, load: Load) -
 
   height = cart.shelves_mm[shelf - 1]
   zone = reach.zone(band, height)
-  parts = parts_on(cart, shelf)
-  tiles = parts.map(part => Tile {
-    part,
-    step: order.step(part.pick),
-    is_flagged: reach.is_unsafe(part.grams, zone),
+  tiles = cart.in_pick_order(index => cart.parts[index].shelf == shelf).map(index => {
+    (from, part) = (given.parts[index].shelf, cart.parts[index])
+    Tile {
+      part,
+      step: order.step(part.pick),
+      is_flagged: reach.is_unsafe(part.grams, zone),
+      moved_from: if from != shelf { from } else { none },
+    }
   })
 
-  prove tiles.map(tile => tile.part) == parts
   Sheet { shelf, height, zone, load, tiles }
-}
-
-fn parts_on(cart: Cart, shelf: Int) -> List<Part> {
-  claim result == cart.shelf_in_pick_order(shelf)
-  claim is_permutation(result, cart.parts.filter(part => part.shelf == shelf))
-
-  parts = cart.parts.filter(part => part.shelf == shelf).sorted_by(part => part.pick)
-  proof stable_sorts_agree(
-    parts,
-    cart.shelf_in_pick_order(shelf),
-    cart.parts.filter(part => part.shelf == shelf),
-    (a, b) => a.pick < b.pick,
-  )
-  parts
 }
