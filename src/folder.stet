@@ -50,6 +50,12 @@ fn is_sheet_name(name: Str) -> Bool {
   cart_number >= 1 and shelf >= 1 and name == sheet_name(cart_number, shelf)
 }
 
+// Whether the path has a sheet's name in the folder. Neither has to exist yet.
+pub fn has_sheet_at(folder: Path, path: Path) -> Bool {
+  name = path.name()?.bytes.utf8() else return false
+  is_sheet_name(name) and io.is_within(path, path_of(folder, name))
+}
+
 // The folder's entry with this name has been looked at, and it isn't `file`.
 spec fn was_told_apart(file: io.Stat, name: Str) -> Bool {
   any io.Folder.stat(_, asked) returned found {

@@ -1,13 +1,15 @@
-// cart-sheets PLAN FOLDER
+// cart-sheets [--rearrange NEW] PLAN FOLDER
 import cli
 import io
 import system
 import ./capacity { count_over_a_limit, is_within_limits }
 import ./folder
 import ./listing
+import ./new_plan
 import ./picture
 import ./plan { Plan }
 import ./reach { count_to_move, must_move }
+import ./rearrange
 import ./report
 import ./sheets
 
@@ -16,7 +18,7 @@ claim never uses Stdout except [run, cli.read, cli.report]
 
 // The folder isn't touched until the whole plan has been accepted.
 claim before folder.prepare(_, _) { plan.parse returned _ }
-claim never uses files except [files.read, folder.prepare, folder.save_sheet]
+claim never uses files except [files.read, folder.prepare, folder.save_sheet, new_plan.save]
 
 // No sheet is saved beside an earlier plan's, and none is removed once this run has saved it.
 claim before folder.save_sheet(out, _, _, _) {
@@ -33,9 +35,12 @@ claim never uses folder.save_sheet except [save_sheets]
 data Options {
   plan_file: cli.FileOrDash,  // the plan in JSON, or - for standard input
   out: cli.File,              // where to save the sheets
+  new_file: cli.File?,        // move flagged parts into the band, and save that plan as NEW
 }
 
-Options is cli.Cli { plan_file as "PLAN", out as "FOLDER" }
+Options is cli.Cli {
+  plan_file as "PLAN", out as "FOLDER", new_file as "--rearrange NEW"
+}
 
 // Each case holds the message for the user.
 type Failure = bad_input(Text) | write_failed(Text)
@@ -120,6 +125,40 @@ fn save_sheets(given: Plan, loading: Plan, out: Path) -> Outcome {
   outcome
 }
 
+// NEW comes between the old sheets and the new, so that no sheet shows a move that NEW lacks.
+fn save_files(options: Options, source: Source, given: Plan, loading: Plan) -> Outcome {
+  out = options.out.path()
+  if options.new_file is some(file) {
+    new_plan.check_place(file.path(), source.file, out) catch e {
+      fail match e {
+        new_plan.Clash(clash) => Failure.bad_input(clash.message)
+        io.Error(cause) => plan_not_saved(cause)
+      }
+    }
+  }
+
+  _lock = folder.prepare(out, source.file) catch e {
+    fail match e {
+      folder.HoldsPlan(_) => Failure.bad_input("the plan has a sheet's name, and would be replaced")
+      io.Error(cause) => sheets_not_saved(cause)
+    }
+  }
+
+  if options.new_file is some(file) {
+    new_plan.save(file.path(), source.bytes, loading) catch cause { fail plan_not_saved(cause) }
+  }
+
+  save_sheets(given, loading, out) catch cause { fail sheets_not_saved(cause) }
+}
+
+fn plan_not_saved(cause: io.Error) -> Failure {
+  :write_failed("the rearranged plan wasn't saved: {cause}")
+}
+
+fn sheets_not_saved(cause: io.Error) -> Failure {
+  :write_failed("not all sheets were saved: {cause}")
+}
+
 spec fn has_part_to_move(loading: Plan) -> Bool {
   any cart in loading.carts {
     any part in cart.parts { must_move(part, cart, loading.band) }
@@ -169,17 +208,9 @@ fn run(options: Options) -> u8 {
   claim if succeeds { io.with_stdout never failed }
 
   source = read_source(options.plan_file.path()) catch e { fail Failure.bad_input("{e}") }
-  loading = plan.parse(source.bytes) catch e { fail Failure.bad_input(e.message) }
-  outcome = {
-    _lock = folder.prepare(options.out.path(), source.file)
-    save_sheets(loading, loading, options.out.path())
-  } catch e {
-    fail match e {
-      folder.HoldsPlan(_) => Failure.bad_input("the plan has a sheet's name, and would be replaced")
-      io.Error(cause) => Failure.write_failed("not all sheets were saved: {cause}")
-    }
-  }
-
+  given = plan.parse(source.bytes) catch e { fail Failure.bad_input(e.message) }
+  loading = if options.new_file is none { copy given } else { rearrange.whole_plan(given) }
+  outcome = save_files(options, source, given, loading)
   summary = report.summary(outcome.flagged, outcome.shelves_over)
   io.with_stdout(add => add(outcome.text + summary)) catch e {
     fail Failure.write_failed("the list is incomplete: {e.text()}")

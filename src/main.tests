@@ -320,3 +320,106 @@ test "a full disk exits with 3, and prints no list" with scenarios {
     expect saved_sheets().map(sheet => sheet is not none) == [true, false, false]
   })
 }
+
+// Each plan has the list that rearranging it prints beside it.
+const room_in_band: Str = embed "../test/plans/room-in-band.json"
+const room_in_band_list: Str = embed "../test/plans/room-in-band.txt"
+const giving_way: Str = embed "../test/plans/giving-way.json"
+const giving_way_list: Str = embed "../test/plans/giving-way.txt"
+const no_room: Str = embed "../test/plans/no-room.json"
+const no_room_list: Str = embed "../test/plans/no-room.txt"
+
+test "a rearranged plan is listed, and NEW gives the same list less the moves" with scenarios {
+  run_as_written()
+  (input, stdout, exit_code): (Str, Str, u8) = each(
+    (room_in_band, room_in_band_list, 1),
+    (giving_way, giving_way_list, 0),
+    (no_room, no_room_list, 1),
+  )
+
+  unmoved = stdout.split('\n').filter(line => not line.starts_with("  MOVED")).join("\n")
+  with_tool(() => {
+    write_file("new.json", "old")
+    expect run_command("--rearrange new.json - out", input: input)
+      == CommandResult { exit_code, stdout }
+    expect run_command("new.json out") == CommandResult { exit_code, stdout: unmoved }
+  })
+}
+
+test "NEW is saved even if nothing moved, and the sheets are the rearranged plan's" with scenarios {
+  run_as_written()
+  (name, input) = each(("unsafe.json", unsafe_plan), ("safe.json", safe_plan))
+  (given, Plan { band, carts }) = (plan.parse(input), plan.parse(safe_plan))
+  with_tool(() => {
+    expect run_command("--rearrange out/new.json {name} out").exit_code == 0
+    expect read_file("out/new.json") == safe_plan and read_file(name) == input
+    for at, sheet in sheets.for_cart(carts[0], band, given.carts[0]) {
+      expect saved_sheets()[at] == picture.draw(carts[0], band, sheet).to_ppm()
+    }
+  })
+}
+
+test "a refused plan leaves NEW alone" with scenarios {
+  with_tool(() => {
+    write_file("new.json", "old")
+    write_file("out/cart-1-shelf-1.ppm", unsafe_plan)
+    expect run_command("--rearrange new.json - out", input: "[]").exit_code == 2
+    expect run_command("--rearrange new.json out/cart-1-shelf-1.ppm out").exit_code == 2
+    expect read_file("new.json") == "old"
+  })
+}
+
+test "NEW can't be the plan's own file, by any name" with scenarios {
+  run_as_written()
+  (new, given) = each(
+    ("./unsafe.json", "unsafe.json"),
+    ("link.json", "unsafe.json"),
+    ("unsafe.json", "link.json"),
+  )
+
+  with_tool(() => {
+    file_details.make_symlink("unsafe.json", "link.json")
+    expect run_command("--rearrange {new} {given} out") == CommandResult {
+      exit_code: 2,
+      stderr: "cart-sheets: NEW is the plan's own file, and would overwrite it\n",
+    }
+
+    expect read_file("unsafe.json") == unsafe_plan and not io.exists("out")
+  })
+}
+
+const clash_with_sheet = CommandResult {
+  exit_code: 2,
+  stderr: "cart-sheets: NEW has a sheet's name in FOLDER, and one would overwrite the other\n",
+}
+
+test "NEW can't have a sheet's name in the folder, but can in another" with scenarios {
+  run_as_written()
+  new = each("out/cart-1-shelf-1.ppm", "./out//cart-9-shelf-9.ppm")
+  with_tool(() => {
+    expect run_command("--rearrange {new} unsafe.json out/") == clash_with_sheet
+    expect not io.exists("out")
+
+    write_file("out/cart-1-shelf-1.ppm", "earlier")
+    expect run_command("--rearrange {new} unsafe.json out") == clash_with_sheet
+    expect io.list_names("out") == ["cart-1-shelf-1.ppm"]
+    expect read_file("out/cart-1-shelf-1.ppm") == "earlier"
+    expect run_command("--rearrange {new} unsafe.json other").exit_code == 0
+  })
+}
+
+test "a NEW that can't be saved exits with 3, and prints no list" with scenarios {
+  run_as_written()
+  new = each("new.json", "missing/new.json", "out", "safe.json/new.json")
+  with_tool(() => {
+    write_file("new.json", "old")
+    if new == "new.json" {
+      main_host().edit_disk(disk => { disk.free_bytes = 20 })
+    }
+
+    result = run_command("--rearrange {new} unsafe.json out")
+    expect result.exit_code == 3 and result.stdout == ""
+    expect result.stderr.starts_with("cart-sheets: the rearranged plan wasn't saved: ")
+    expect read_file("new.json") == "old"
+  })
+}

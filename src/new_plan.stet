@@ -1,13 +1,32 @@
 // The file that a rearranged plan is saved in.
+import io
 import json
+import ./folder
 import ./plan { Plan }
+
+// Why NEW can't be saved where the user asked.
+pub table Clash | message: Str {
+  plan_file     | "NEW is the plan's own file, and would overwrite it"
+  sheet         | "NEW has a sheet's name in FOLDER, and one would overwrite the other"
+}
+
+pub fn check_place(path: Path, plan_file: io.Stat?, out: Path) {
+  if folder.has_sheet_at(out, path) { fail Clash.sheet }
+  if plan_file is some(input) and io.stat(path) is some(there) and there.is_same_file(input) {
+    fail Clash.plan_file
+  }
+}
+
+pub fn save(path: Path, source: [u8], rearranged: Plan) {
+  io.save(path, contents(source, rearranged))
+}
 
 const blank = ascii_set(" \t\r\n")
 const digits = ascii_set("0123456789")
 
 // Returns the plan's file with the rearranged plan's shelf numbers. All else is copied, and not
 // encoded again, so that the planner's layout and order of fields are kept.
-pub fn contents(source: [u8], rearranged: Plan) -> List<u8> {
+fn contents(source: [u8], rearranged: Plan) -> List<u8> {
   claim json.decode_strict<Plan>(result) returns reread and reread == rearranged
 
   shelves = rearranged.carts.flat_map(cart => cart.parts.map(part => part.shelf))
