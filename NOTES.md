@@ -55,4 +55,5 @@ None.
 - MOVED lines come under their cart's line, in pick order, with ties in the plan's order. A moved part's box has a black tag such as FROM 1.
 - NEW is the plan's file byte for byte, apart from the moved parts' `shelf` numbers. It's saved even if nothing moved.
 - NEW is saved after the old sheets are removed and before the new ones are saved, so no sheet shows moves that NEW lacks. If it can't be saved, the run exits with 3, prints no list, and leaves an earlier NEW whole and the folder without sheets. NEW may be in FOLDER, but no other folder is made for it.
-- If NEW is the plan's own file or has a sheet's name in FOLDER, however it's spelled or linked, the run exits with 2 and changes nothing. A plan that comes through a pipe or `<>` can't be recognized here either. A refused plan leaves NEW alone.
+- If NEW is the plan's own file or has a sheet's name in FOLDER, or is a link to either, the run exits with 2 and changes nothing. A plan that comes through a pipe or `<>` can't be recognized here either. A refused plan leaves NEW alone.
+- If NEW only comes to lead to a sheet once FOLDER has been made, or an old sheet that's a link removed, it's refused then. A NEW that's a link out of FOLDER, or into a folder that isn't there yet, can't be saved.

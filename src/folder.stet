@@ -50,10 +50,15 @@ fn is_sheet_name(name: Str) -> Bool {
   cart_number >= 1 and shelf >= 1 and name == sheet_name(cart_number, shelf)
 }
 
-// Whether the path has a sheet's name in the folder. Neither has to exist yet.
+// Whether the path has a sheet's name in the folder. Neither has to exist yet. A sheet's name
+// counts as in the folder unless it can be shown to be elsewhere, which it can't if its path goes
+// up from a missing folder, or if the sheet is a link that leads out.
 pub fn has_sheet_at(folder: Path, path: Path) -> Bool {
   name = path.name()?.bytes.utf8() else return false
-  is_sheet_name(name) and io.is_within(path, path_of(folder, name))
+  if not is_sheet_name(name) { return false }
+  io.is_within(path, path_of(folder, name)) catch io.Error { reason: :invalid | :denied, .. } {
+    true
+  }
 }
 
 // The folder's entry with this name has been looked at, and it isn't `file`.

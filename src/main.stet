@@ -128,15 +128,7 @@ fn save_sheets(given: Plan, loading: Plan, out: Path) -> Outcome {
 // NEW comes between the old sheets and the new, so that no sheet shows a move that NEW lacks.
 fn save_files(options: Options, source: Source, given: Plan, loading: Plan) -> Outcome {
   out = options.out.path()
-  if options.new_file is some(file) {
-    new_plan.check_place(file.path(), source.file, out) catch e {
-      fail match e {
-        new_plan.Clash(clash) => Failure.bad_input(clash.message)
-        io.Error(cause) => plan_not_saved(cause)
-      }
-    }
-  }
-
+  if options.new_file is some(file) { check_new_file(file.path(), source, out) }
   _lock = folder.prepare(out, source.file) catch e {
     fail match e {
       folder.HoldsPlan(_) => Failure.bad_input("the plan has a sheet's name, and would be replaced")
@@ -145,10 +137,21 @@ fn save_files(options: Options, source: Source, given: Plan, loading: Plan) -> O
   }
 
   if options.new_file is some(file) {
+    // A link may lead somewhere else, now that the folder is made and cleared.
+    check_new_file(file.path(), source, out)
     new_plan.save(file.path(), source.bytes, loading) catch cause { fail plan_not_saved(cause) }
   }
 
   save_sheets(given, loading, out) catch cause { fail sheets_not_saved(cause) }
+}
+
+fn check_new_file(path: Path, source: Source, out: Path) {
+  new_plan.check_place(path, source.file, out) catch e {
+    fail match e {
+      new_plan.Clash(clash) => Failure.bad_input(clash.message)
+      io.Error(cause) => plan_not_saved(cause)
+    }
+  }
 }
 
 fn plan_not_saved(cause: io.Error) -> Failure {

@@ -395,7 +395,7 @@ const clash_with_sheet = CommandResult {
 
 test "NEW can't have a sheet's name in the folder, but can in another" with scenarios {
   run_as_written()
-  new = each("out/cart-1-shelf-1.ppm", "./out//cart-9-shelf-9.ppm")
+  new = each("out/cart-1-shelf-1.ppm", "./out//cart-9-shelf-9.ppm", "out/../out/cart-1-shelf-2.ppm")
   with_tool(() => {
     expect run_command("--rearrange {new} unsafe.json out/") == clash_with_sheet
     expect not io.exists("out")
@@ -405,6 +405,39 @@ test "NEW can't have a sheet's name in the folder, but can in another" with scen
     expect io.list_names("out") == ["cart-1-shelf-1.ppm"]
     expect read_file("out/cart-1-shelf-1.ppm") == "earlier"
     expect run_command("--rearrange {new} unsafe.json other").exit_code == 0
+  })
+}
+
+test "NEW can't reach a sheet by way of links, even if the sheet isn't there yet" with scenarios {
+  run_as_written()
+  (new, has_sheet) =
+    (each("link", "link-to-link", "shortcut/cart-1-shelf-1.ppm"), each(true, false))
+  with_tool(() => {
+    file_details.make_symlink("out/cart-1-shelf-1.ppm", "link")
+    file_details.make_symlink("link", "link-to-link")
+    file_details.make_symlink("out", "shortcut")
+    io.make_folders("out")
+    if has_sheet { write_file("out/cart-1-shelf-1.ppm", "earlier") }
+    expect run_command("--rearrange {new} unsafe.json out") == clash_with_sheet
+    expect read_file("out/cart-1-shelf-1.ppm") == if has_sheet { "earlier" } else { none }
+  })
+}
+
+test "nor can NEW reach a sheet by a link into a folder that isn't there yet" with scenarios {
+  with_tool(() => {
+    file_details.make_symlink("out/cart-1-shelf-1.ppm", "link")
+    file_details.make_symlink("out", "shortcut")
+
+    // No save may follow this link, so it isn't known where it leads.
+    expect run_command("--rearrange link unsafe.json out") == CommandResult {
+      exit_code: 3,
+      stderr: "cart-sheets: the rearranged plan wasn't saved: \"link\": access is denied\n",
+    }
+
+    expect not io.exists("out")
+    expect run_command("--rearrange shortcut/cart-1-shelf-1.ppm unsafe.json out")
+      == clash_with_sheet
+    expect io.list_names("out").is_empty()
   })
 }
 

@@ -1,4 +1,5 @@
 // The file that a rearranged plan is saved in.
+import file_details
 import io
 import json
 import ./folder
@@ -11,7 +12,11 @@ pub table Clash | message: Str {
 }
 
 pub fn check_place(path: Path, plan_file: io.Stat?, out: Path) {
-  if folder.has_sheet_at(out, path) { fail Clash.sheet }
+  // A save goes through a link, even one to a sheet that isn't there yet.
+  if folder.has_sheet_at(out, path) or folder.has_sheet_at(out, file_details.resolve_link(path)) {
+    fail Clash.sheet
+  }
+
   if plan_file is some(input) and io.stat(path) is some(there) and there.is_same_file(input) {
     fail Clash.plan_file
   }

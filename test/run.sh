@@ -42,6 +42,26 @@ expect_exit 1 "$PROGRAM" - sheets < plan.json
 [ "$(head -n 1 sheets/cart-1-shelf-1.ppm)" = P6 ]
 [ "$(cat archived.ppm)" = approved ]
 
+# NEW can't be the plan's own file, even if that comes by way of standard input or a hard link.
+cp plan.json original.json
+ln plan.json twin.json
+for new in plan.json twin.json; do
+  expect_exit 2 "$PROGRAM" --rearrange $new - sheets < plan.json
+  expect_text err overwrite
+  cmp original.json $new
+done
+
+# Nor can it be an old sheet that's a link out of the folder.
+ln -s ../archived.ppm sheets/cart-2-shelf-1.ppm
+expect_exit 2 "$PROGRAM" --rearrange sheets/cart-2-shelf-1.ppm plan.json sheets
+expect_text err overwrite
+[ "$(cat sheets/cart-2-shelf-1.ppm)" = approved ]
+
+# Any other link is followed.
+ln -s new.json link.json
+expect_exit 0 "$PROGRAM" --rearrange link.json plan.json sheets
+sed 's/"shelf": 1/"shelf": 2/' plan.json | cmp - new.json
+
 if [ -w /dev/full ]; then
   expect_exit 3 sh -c '"$PROGRAM" plan.json sheets > /dev/full'
   expect_text err 'the list is incomplete'
