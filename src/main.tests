@@ -456,3 +456,34 @@ test "a NEW that can't be saved exits with 3, and prints no list" with scenarios
     expect read_file("new.json") == "old"
   })
 }
+
+test "two runs that share NEW and a folder act as if one ran after the other" with scenarios {
+  set_time_limit(120s)
+  with_tool(() => {
+    write_file("light.json", unsafe_plan.replace("6000", "600"))
+    check_concurrent("--rearrange new.json unsafe.json out", "--rearrange new.json light.json out")
+  })
+}
+
+test "a crash or a failing disk leaves NEW whole, and no sheet or list that disagrees with it"
+    with scenarios {
+  set_time_limit(120s)
+  with_tool(() => {
+    complete = run_command("--rearrange new.json unsafe.json out")
+    wanted = saved_sheets()
+    write_file("new.json", "earlier")
+    for shelf in 1..=3 { write_file("out/cart-1-shelf-{shelf}.ppm", "earlier") }
+
+    result = simulate(() => run_command("--rearrange new.json unsafe.json out"))
+    left = saved_sheets()
+    expect read_file("unsafe.json") == unsafe_plan and result.exit_code != 1
+    if result.exit_code == 0 { expect result == complete }
+    if result.stdout != "" { expect left == wanted }
+    if read_file("new.json") == "earlier" {
+      expect left.all(sheet => sheet is none or sheet == "earlier".bytes)
+    } else {
+      expect read_file("new.json") == safe_plan
+      expect [0, 1, 2].all(at => left[at] is none or left[at] == wanted[at])
+    }
+  })
+}
