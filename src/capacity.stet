@@ -27,7 +27,12 @@ pub spec fn fits(part: Part, cart: Cart, shelf: Int) -> Bool {
 }
 
 pub spec fn shelves_over_a_limit(cart: Cart) -> Int {
-  range_list(0, cart.shelves_mm.size).count(at => not is_within_limits(cart, at + 1))
+  claim result >= 0
+  claim (result > 0) == any shelf in 1..=cart.shelves_mm.size { not is_within_limits(cart, shelf) }
+
+  places = range_list(0, cart.shelves_mm.size)
+  prove every shelf in 1..=cart.shelves_mm.size { places[shelf - 1] + 1 == shelf }
+  places.count(at => not is_within_limits(cart, at + 1))
 }
 
 pub spec fn count_over_a_limit(carts: [Cart]) -> Int {

@@ -2,7 +2,7 @@
 // claims, and shares no code with the sheets or with report.stet, which it checks.
 import printf
 import ./capacity { count_on, count_over_a_limit, fits, gram_limit, grams_on, part_limit }
-import ./plan { Band, Cart, Part, Plan }
+import ./plan { Band, Cart, Entry, Part, Plan }
 import ./reach { count_to_move, must_move }
 
 // `given` is the plan as it was read, and `loading` is the same plan after any rearranging.
@@ -20,38 +20,29 @@ pub spec fn of_carts(given: [Cart], carts: [Cart], band: Band) -> [u8] {
 
 pub spec fn of_cart(cart_number: Int, given: Cart, cart: Cart, band: Band) -> [u8] {
   "Cart {printf.replace_control_chars(cart.name)}\n".bytes
-    + move_lines(moved(given, cart), given, cart)
+    + move_lines(moved(given, cart), given)
     + of_shelves(cart_number, cart, band, cart.shelves_mm.size)
 }
 
-pub spec fn has_moved(index: Int, given: Cart, cart: Cart) -> Bool {
-  given.parts.get(index)?.shelf != cart.parts.get(index)?.shelf
+pub spec fn has_moved(entry: Entry, given: Cart) -> Bool {
+  given.parts.get(entry.index)?.shelf != entry.part.shelf
 }
 
-// The indexes of the parts whose shelf has changed, in pick order.
-pub spec fn moved(given: Cart, cart: Cart) -> [Int] {
-  // Each is there once, and no other is.
-  claim is_permutation(
-    result,
-    range_list(0, cart.parts.size).filter(index => has_moved(index, given, cart)),
-  )
+// The parts whose shelf has changed, in pick order.
+pub spec fn moved(given: Cart, cart: Cart) -> [Entry] {
+  // Each is there once, and no other part is.
+  claim is_permutation(result, cart.entries().filter(entry => has_moved(entry, given)))
 
-  range_list(0, cart.parts.size)
-    .filter(index => has_moved(index, given, cart))
-    .sorted_by(index => cart.pick_at(index))
+  cart.entries().filter(entry => has_moved(entry, given)).sorted_by(entry => entry.part.pick)
 }
 
-pub spec fn move_lines(indexes: [Int], given: Cart, cart: Cart) -> [u8] {
-  index = indexes.last() else return []
-  move_lines(indexes[..indexes.size - 1], given, cart) + move_line(index, given, cart)
-}
-
-pub spec fn move_line(index: Int, given: Cart, cart: Cart) -> [u8] {
-  as_given = given.parts.get(index) else return []
-  part = cart.parts.get(index) else return []
-  "  MOVED pick {part.pick}: {printf.replace_control_chars(part.name)}, ".bytes
-    + decimal_with_commas(part.grams)
-    + " g, from shelf {as_given.shelf} to shelf {part.shelf}.\n".bytes
+pub spec fn move_lines(entries: [Entry], given: Cart) -> [u8] {
+  entry = entries.last() else return []
+  as_given = given.parts.get(entry.index) else return []
+  move_lines(entries[..entries.size - 1], given)
+    + "  MOVED pick {entry.part.pick}: {printf.replace_control_chars(entry.part.name)}, ".bytes
+    + decimal_with_commas(entry.part.grams)
+    + " g, from shelf {as_given.shelf} to shelf {entry.part.shelf}.\n".bytes
 }
 
 // The lines for shelves 1 to `last`.

@@ -68,9 +68,14 @@ spec fn has_saved(cart_number: Int, last: Int) -> Bool {
   }
 }
 
+spec fn has_same_parts(given: Plan, loading: Plan) -> Bool {
+  loading.carts.size == given.carts.size
+    and every at, cart in loading.carts { rearrange.differs_only_in_shelves(given.carts[at], cart) }
+}
+
 // `given` is the plan before any rearranging.
 fn save_sheets(given: Plan, loading: Plan, out: Path) -> Outcome {
-  proved require every cart in loading.carts { cart.has_a_shelf_for_every_part() }
+  proved require has_same_parts(given, loading)
   claim if succeeds { result.flagged == count_to_move(loading.carts, loading.band) }
   claim if succeeds { result.shelves_over == count_over_a_limit(loading.carts) }
   claim if succeeds {
@@ -92,6 +97,7 @@ fn save_sheets(given: Plan, loading: Plan, out: Path) -> Outcome {
   var outcome = Outcome {}
   for at, cart in loading.carts {
     invariant outcome.flagged == count_to_move(loading.carts[..at], loading.band)
+    invariant outcome.shelves_over == count_over_a_limit(loading.carts[..at])
 
     // The earlier carts are all listed.
     invariant outcome.text == listing.of_carts(given.carts, loading.carts[..at], loading.band)
@@ -127,6 +133,8 @@ fn save_sheets(given: Plan, loading: Plan, out: Path) -> Outcome {
 
 // NEW comes between the old sheets and the new, so that no sheet shows a move that NEW lacks.
 fn save_files(options: Options, source: Source, given: Plan, loading: Plan) -> Outcome {
+  proved require has_same_parts(given, loading)
+
   out = options.out.path()
   if options.new_file is some(file) { check_new_file(file.path(), source, out) }
   _lock = folder.prepare(out, source.file) catch e {
@@ -174,11 +182,21 @@ spec fn has_shelf_over_a_limit(loading: Plan) -> Bool {
   }
 }
 
+// It's the plan that was parsed, and it's been rearranged just if that was asked for.
+spec fn is_plan_to_load(options: Options, given: Plan, loading: Plan) -> Bool {
+  (any plan.parse(_) returned parsed { given == parsed })
+    and if options.new_file is none {
+      loading == given
+    } else {
+      any rearrange.whole_plan(input) returned output { input == given and output == loading }
+    }
+}
+
 // The list is printed last, so that a reader who goes away can't leave sheets unsaved.
 fn run(options: Options) -> u8 {
   claim if succeeds {
-    any plan.parse(_) returned loading {
-      io.printed() == listing.of_plan(loading, loading)
+    any save_sheets(given, loading, _) returned _ {
+      io.printed() == listing.of_plan(given, loading)
         and result
           == if has_part_to_move(loading) or has_shelf_over_a_limit(loading) { 1 } else { 0 }
     }
@@ -202,10 +220,7 @@ fn run(options: Options) -> u8 {
   }
 
   // A run that can't save every sheet prints no list.
-  claim before save_sheets(_, loading, _) {
-    any plan.parse(_) returned parsed { loading == parsed }
-  }
-
+  claim before save_sheets(given, loading, _) { is_plan_to_load(options, given, loading) }
   claim before io.with_stdout(_) { save_sheets returned _ }
   claim never uses Stdout except [io.with_stdout]
   claim if succeeds { io.with_stdout never failed }
@@ -214,6 +229,8 @@ fn run(options: Options) -> u8 {
   given = plan.parse(source.bytes) catch e { fail Failure.bad_input(e.message) }
   loading = if options.new_file is none { copy given } else { rearrange.whole_plan(given) }
   outcome = save_files(options, source, given, loading)
+  prove (outcome.flagged > 0) == has_part_to_move(loading)
+  prove (outcome.shelves_over > 0) == has_shelf_over_a_limit(loading)
   summary = report.summary(outcome.flagged, outcome.shelves_over)
   io.with_stdout(add => add(outcome.text + summary)) catch e {
     fail Failure.write_failed("the list is incomplete: {e.text()}")

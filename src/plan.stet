@@ -48,21 +48,35 @@ pub spec fn Plan.is_sound(self) -> Bool {
   }
 }
 
+// A part with its index in the cart, which is all that tells it from an identical one.
+pub data Entry { index: Int, part: Part }
+
+pub fn Cart.entries(self) -> List<Entry> {
+  claim result.size == @parts.size
+  claim every at, entry in result { entry.index == at and entry.part == @parts[at] }
+
+  List.filled_by(@parts.size, index => Entry { index, part: @parts[index] })
+}
+
 // Ties keep the plan's order.
 pub spec fn Cart.shelf_in_pick_order(self, shelf: Int) -> [Part] {
   claim is_permutation(result, @parts.filter(part => part.shelf == shelf))
 
-  @parts.filter(part => part.shelf == shelf).sorted_by(part => part.pick)
+  entries = @entries().filter(entry => entry.part.shelf == shelf)
+  sorted = entries.sorted_by(entry => entry.part.pick)
+  proof filters_agree(@entries(), @parts, shelf)
+  proof permutation_map(sorted, entries, entry => entry.part)
+  sorted.map(entry => entry.part)
 }
 
-pub spec fn Cart.pick_at(self, index: Int) -> Int { @parts.get(index)?.pick else 0 }
+proof fn filters_agree(entries: [Entry], parts: [Part], shelf: Int) {
+  require entries.size == parts.size, every at, entry in entries { entry.part == parts[at] }
+  claim entries.filter(entry => entry.part.shelf == shelf).map(entry => entry.part)
+    == parts.filter(part => part.shelf == shelf)
 
-// Returns the indexes of the chosen parts. Ties keep the plan's order.
-pub fn Cart.in_pick_order(self, is_chosen: fn(Int) -> Bool) -> List<Int> {
-  List
-    .filled_by(@parts.size, index => index)
-    .filter(is_chosen)
-    .sorted_by(index => @parts[index].pick)
+  if not parts.is_empty() {
+    filters_agree(entries[..parts.size - 1], parts[..parts.size - 1], shelf)
+  }
 }
 
 // Unknown fields are refused, since a misspelled or made-up one would otherwise be ignored.

@@ -1,23 +1,73 @@
 // Moves each cart's flagged parts into the band, as far as its shelves' limits allow.
-import ./capacity { Load }
-import ./plan { Band, Cart, Grams, Plan }
-import ./reach
+import ./capacity { Load, gram_limit, is_within_limits, part_limit }
+import ./plan { Band, Cart, Grams, Part, Plan }
+import ./reach { must_flag, must_move }
+
+// Nothing has changed but which of the cart's shelves its parts are on.
+pub spec fn differs_only_in_shelves(given: Cart, cart: Cart) -> Bool {
+  cart == Cart { ..given, parts: cart.parts }
+    and cart.has_a_shelf_for_every_part()
+    and cart.parts.size == given.parts.size
+    and every index, part in cart.parts { part == Part { ..given.parts[index], shelf: part.shelf } }
+}
+
+// A part that has moved isn't flagged, and its new shelf is within its limits.
+spec fn is_no_worse(given: Cart, cart: Cart, band: Band) -> Bool {
+  every index, part in cart.parts {
+    given.parts.get(index) == part
+      or (not must_move(part, cart, band) and is_within_limits(cart, part.shelf))
+  }
+}
 
 pub fn whole_plan(given: Plan) -> Plan {
-  Plan { ..given, carts: given.carts.map(cart => one_cart(cart, given.band)) }
+  proved require given.is_sound()
+  claim result.is_sound() and result.band == given.band and result.carts.size == given.carts.size
+  claim every at, cart in result.carts { differs_only_in_shelves(given.carts[at], cart) }
+  claim every at, cart in result.carts { is_no_worse(given.carts[at], cart, given.band) }
+
+  var carts = List<Cart>()
+  for cart in given.carts { carts.push(one_cart(cart, given.band)) }
+  Plan { band: given.band, carts }
 }
 
 fn one_cart(given: Cart, band: Band) -> Cart {
+  proved require given.has_a_shelf_for_every_part()
+  claim differs_only_in_shelves(given, result)
+  claim is_no_worse(given, result, band)
+
   var layout = Layout.of(given)
   flagged = layout.heaviest_first(spot => {
     reach.is_unsafe(spot.grams, reach.zone(band, given.shelves_mm[spot.shelf - 1]))
   })
 
-  for index in flagged { layout.take_turn(index, given, band) }
+  for index in flagged {
+    invariant layout.is_of(given) and layout.is_no_worse(given, band, none)
+
+    layout.take_turn(index, given, band)
+  }
 
   var cart = given
   for index, spot in layout.spots { cart.parts[index].shelf = spot.shelf }
+  prove every at, load in layout.loads { load.is_of(cart, at + 1) } by {
+    totals_agree(layout.spots, cart.parts, at + 1)
+  }
+
   cart
+}
+
+proof fn totals_agree(spots: [Spot], parts: [Part], shelf: Int) {
+  require spots.size == parts.size
+  require every index, spot in spots {
+    spot.grams == parts[index].grams and spot.shelf == parts[index].shelf
+  }
+
+  claim grams_on(spots, shelf)
+    == parts.sum(part => if part.shelf == shelf { part.grams } else { 0 })
+  claim spots.count(spot => spot.shelf == shelf) == parts.count(part => part.shelf == shelf)
+
+  if not spots.is_empty() {
+    totals_agree(spots[..spots.size - 1], parts[..parts.size - 1], shelf)
+  }
 }
 
 // Where a part is. It leaves out the name, so that a layout is cheap to copy.
@@ -26,9 +76,54 @@ data Spot { grams: Grams, shelf: Int }
 // `spots` go by a part's index in the cart, and `loads` by shelf.
 data Layout { spots: List<Spot>, loads: List<Load> }
 
+spec fn grams_on(spots: [Spot], shelf: Int) -> Int {
+  spots.sum(spot => if spot.shelf == shelf { spot.grams } else { 0 })
+}
+
+// It has the cart's parts and limits, and each load is the total of what's on that shelf now.
+spec fn Layout.is_of(self, cart: Cart) -> Bool {
+  @spots.size == cart.parts.size
+    and @loads.size == cart.shelves_mm.size
+    and (every index, spot in @spots {
+      spot.grams == cart.parts[index].grams and 1 <= spot.shelf <= @loads.size
+    })
+    and every at, load in @loads {
+      load.grams == grams_on(@spots, at + 1)
+        and load.parts == @spots.count(spot => spot.shelf == at + 1)
+        and load.max_grams == gram_limit(cart, at + 1)
+        and load.max_parts == part_limit(cart, at + 1)
+    }
+}
+
+// The `crowded` shelf may be over its limits, while room is being made on it.
+spec fn Layout.is_no_worse(self, cart: Cart, band: Band, crowded: Int?) -> Bool {
+  every index, spot in @spots {
+    cart.parts.get(index)?.shelf == spot.shelf
+      or (is_safe(spot.grams, spot.shelf, cart, band)
+        and (crowded == spot.shelf
+          or (@loads.get(spot.shelf - 1) is some(load) and not load.is_over())))
+  }
+}
+
+spec fn is_safe(grams: Int, shelf: Int, cart: Cart, band: Band) -> Bool {
+  cart.shelves_mm.get(shelf - 1) is some(height) and not must_flag(grams, height, band)
+}
+
 fn Layout.of(cart: Cart) -> Layout {
+  proved require cart.has_a_shelf_for_every_part()
+  claim result.is_of(cart)
+  claim every index, spot in result.spots { spot.shelf == cart.parts[index].shelf }
+
   spots = cart.parts.map(part => Spot { grams: part.grams, shelf: part.shelf })
-  Layout { spots, loads: capacity.loads_of(cart) }
+  loads = capacity.loads_of(cart)
+  prove every at, load in loads {
+    load.grams == grams_on(spots, at + 1)
+      and load.parts == spots.count(spot => spot.shelf == at + 1)
+  } by {
+    totals_agree(spots, cart.parts, at + 1)
+  }
+
+  Layout { spots, loads }
 }
 
 // Returns the indexes of the chosen parts. Equal weights keep the plan's order.
@@ -46,6 +141,10 @@ fn Layout.first_with_room(self, shelves: [Int], index: Int) -> Int? {
 }
 
 fn Layout.move(edit self, index: Int, to: Int) {
+  claim every cart: Cart {
+    if (old self).is_of(cart) { @is_of(cart) }
+  }
+
   Spot { grams, shelf } = @spots[index]
   @loads[shelf - 1] = @loads[shelf - 1].without_part(grams)
   @loads[to - 1] = @loads[to - 1].with_part(grams)
@@ -53,6 +152,9 @@ fn Layout.move(edit self, index: Int, to: Int) {
 }
 
 fn Layout.take_turn(edit self, heavy: Int, cart: Cart, band: Band) {
+  proved require @is_of(cart) and @is_no_worse(cart, band, none)
+  claim @is_of(cart) and @is_no_worse(cart, band, none)
+
   targets = nearest_first(cart, @spots[heavy].shelf, band, in_band: true)
   if @first_with_room(targets, heavy) is some(shelf) { return @move(heavy, shelf) }
 
@@ -60,7 +162,7 @@ fn Layout.take_turn(edit self, heavy: Int, cart: Cart, band: Band) {
     // The part moves first, so that those that give way can use the room that it leaves.
     var trial = self
     trial.move(heavy, shelf)
-    trial.relieve(shelf, nearest_first(cart, shelf, band, in_band: false))
+    trial.relieve(shelf, cart, band)
     if not trial.loads[shelf - 1].is_over() {
       self = trial
       return
@@ -68,16 +170,25 @@ fn Layout.take_turn(edit self, heavy: Int, cart: Cart, band: Band) {
   }
 }
 
-// Moves light parts to the `outside` shelves until this one is within its limits, or none can go.
-// One pass will do: those shelves only fill up, so a part that can't give way now never can.
-fn Layout.relieve(edit self, shelf: Int, outside: [Int]) {
+// Moves light parts out of the band until the shelf is within its limits, or none can go.
+// One pass will do: the other shelves only fill up, so a part that can't give way now never can.
+fn Layout.relieve(edit self, shelf: Int, cart: Cart, band: Band) {
+  proved require @is_of(cart) and @is_no_worse(cart, band, shelf)
+  claim @is_of(cart) and @is_no_worse(cart, band, shelf)
+
+  outside = nearest_first(cart, shelf, band, in_band: false)
   light = @heaviest_first(spot => spot.shelf == shelf and spot.grams <= reach.heavy_above_grams)
   for at, heaviest in light {
+    invariant @is_of(cart) and @is_no_worse(cart, band, shelf)
+    invariant every index in light { cart.parts.get(index) is some(part) and part.grams <= 5000 }
+
     if not @loads[shelf - 1].is_over() { return }
     if @first_with_room(outside, heaviest) is none { continue }
 
     giver = @lightest_that_is_enough(shelf, light[at..]) else heaviest
     to = @first_with_room(outside, giver) else panic("a lighter part fits where a heavier one does")
+    prove light.has(giver) and outside.has(to)
+    prove is_safe(@spots[giver].grams, to, cart, band)
     @move(giver, to)
   }
 }
@@ -92,6 +203,11 @@ fn Layout.lightest_that_is_enough(self, shelf: Int, parts: [Int]) -> Int? {
 
 // Returns the shelves within the band, or those outside it. Ties go to the lower number.
 fn nearest_first(cart: Cart, from: Int, band: Band, in_band: Bool) -> List<Int> {
+  claim every shelf in result {
+    cart.shelves_mm.get(shelf - 1) is some(height)
+      and (band.waist_mm <= height <= band.shoulder_mm) == in_band
+  }
+
   heights = cart.shelves_mm
   List
     .filled_by(heights.size, at => at + 1)

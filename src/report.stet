@@ -3,7 +3,7 @@ import printf
 import ./capacity { Load }
 import ./folder
 import ./listing
-import ./plan { Band, Cart, Part }
+import ./plan { Band, Cart, Entry, Part }
 import ./reach { must_move }
 import ./sheets { Sheet, Tile }
 
@@ -77,7 +77,11 @@ pub fn for_cart(
     text.add("  Shelf {sheet.shelf} ({describe_place(sheet)}): ")
     text.add("{sheet.tiles.size.with_noun("part", "parts")}, ")
     text.add("{folder.sheet_name(cart_number, sheet.shelf)}\n")
-    for sentence in describe_excess(sheet.load) { text.add("    {sentence}\n") }
+    prove text
+      == heading.bytes
+        + listing.of_shelves(cart_number, cart, band, at)
+        + listing.shelf_line(cart_number, cart, band, at + 1)
+    text.add(limit_lines(sheet.load))
     spec above = text
     prove above
       == heading.bytes
@@ -99,12 +103,34 @@ pub fn for_cart(
   text
 }
 
+fn limit_lines(load: Load) -> Text {
+  claim every cart: Cart {
+    every shelf: Int {
+      if load.is_of(cart, shelf) { result == listing.limit_lines(cart, shelf) }
+    }
+  }
+
+  describe_excess(load).map(sentence => "    {sentence}\n").join("")
+}
+
 fn moves(given: Cart, cart: Cart) -> Text {
-  claim result == listing.move_lines(listing.moved(given, cart), given, cart)
+  claim result == listing.move_lines(listing.moved(given, cart), given)
+
+  moved = cart.entries()
+    .filter(entry => entry.part.shelf != given.parts[entry.index].shelf)
+    .sorted_by(entry => entry.part.pick)
+  proof stable_sorts_agree(
+    moved,
+    listing.moved(given, cart),
+    cart.entries().filter(entry => listing.has_moved(entry, given)),
+    (a, b) => a.part.pick < b.part.pick,
+  )
 
   var text = ""
-  for index in cart.in_pick_order(index => cart.parts[index].shelf != given.parts[index].shelf) {
-    (from, part) = (given.parts[index].shelf, cart.parts[index])
+  for done, Entry { index, part } in moved {
+    invariant text == listing.move_lines(moved[..done], given)
+
+    from = given.parts[index].shelf
     text.add("  MOVED {describe_part(part)}, from shelf {from} to shelf {part.shelf}.\n")
   }
 

@@ -1,6 +1,6 @@
 // What each shelf's sheet shows. The picture and the printed list both come from this.
 import ./capacity { Load }
-import ./plan { Band, Cart, Millimeters, Part }
+import ./plan { Band, Cart, Entry, Millimeters, Part }
 import ./ramp { PickOrder, Step }
 import ./reach { Zone, must_flag, must_move }
 
@@ -48,6 +48,7 @@ spec fn ends_are_kept(cart: Cart, pick: Int, step: Int) -> Bool {
 // Returns a sheet for every shelf, even an empty one. `given` is the cart before any rearranging.
 pub fn for_cart(cart: Cart, band: Band, given: read Cart? = none) -> List<Sheet> {
   proved require cart.has_a_shelf_for_every_part()
+  proved require if given is some(as_given) { as_given.parts.size == cart.parts.size }
   claim result.size == cart.shelves_mm.size
   claim every at, sheet in result {
     sheet.shelf == at + 1 and sheet.height == cart.shelves_mm[at]
@@ -139,7 +140,7 @@ fn for_shelf(
   load: Load,
 ) -> Sheet {
   require 1 <= shelf <= cart.shelves_mm.size
-  proved require load.is_of(cart, shelf)
+  proved require given.parts.size == cart.parts.size and load.is_of(cart, shelf)
   proved require every part in cart.parts { order.picks.has(part.pick) }
   claim every tile in result.tiles {
     order.picks.has(tile.part.pick) and tile.step == order.step(tile.part.pick)
@@ -156,15 +157,41 @@ fn for_shelf(
 
   height = cart.shelves_mm[shelf - 1]
   zone = reach.zone(band, height)
-  tiles = cart.in_pick_order(index => cart.parts[index].shelf == shelf).map(index => {
-    (from, part) = (given.parts[index].shelf, cart.parts[index])
+  entries = entries_on(cart, shelf)
+  tiles = entries.map(entry => {
+    from = given.parts[entry.index].shelf
     Tile {
-      part,
-      step: order.step(part.pick),
-      is_flagged: reach.is_unsafe(part.grams, zone),
+      part: entry.part,
+      step: order.step(entry.part.pick),
+      is_flagged: reach.is_unsafe(entry.part.grams, zone),
       moved_from: if from != shelf { from } else { none },
     }
   })
 
+  prove tiles.map(tile => tile.part) == entries.map(entry => entry.part)
+  prove tiles.count(tile => tile.is_flagged)
+    == tiles.map(tile => tile.part).count(part => must_move(part, cart, band))
+  prove tiles.map(tile => tile.part).count(part => must_move(part, cart, band))
+    == cart.parts.filter(part => part.shelf == shelf).count(part => must_move(part, cart, band))
   Sheet { shelf, height, zone, load, tiles }
+}
+
+fn entries_on(cart: Cart, shelf: Int) -> List<Entry> {
+  claim result.map(entry => entry.part) == cart.shelf_in_pick_order(shelf)
+  claim is_permutation(
+    result.map(entry => entry.part),
+    cart.parts.filter(part => part.shelf == shelf),
+  )
+  claim every entry in result { cart.parts.get(entry.index) == entry.part }
+
+  entries =
+    cart.entries().filter(entry => entry.part.shelf == shelf).sorted_by(entry => entry.part.pick)
+  spec unsorted = cart.entries().filter(entry => entry.part.shelf == shelf)
+  proof stable_sorts_agree(
+    entries,
+    unsorted.sorted_by(entry => entry.part.pick),
+    unsorted,
+    (a, b) => a.part.pick < b.part.pick,
+  )
+  entries
 }
