@@ -45,6 +45,12 @@ pub spec fn move_lines(entries: [Entry], given: Cart) -> [u8] {
     + " g, from shelf {as_given.shelf} to shelf {entry.part.shelf}.\n".bytes
 }
 
+// Only the MOVED lines depend on `given`. So a run of NEW, which is its own given plan, prints what
+// the rearranging run did, less those.
+pub proof fn nothing_moves_by_itself(cart: Cart) {
+  claim move_lines(moved(cart, cart), cart).is_empty()
+}
+
 // The lines for shelves 1 to `last`.
 pub spec fn of_shelves(cart_number: Int, cart: Cart, band: Band, last: Int) -> [u8] {
   if not 1 <= last <= cart.shelves_mm.size { return [] }

@@ -30,6 +30,10 @@ claim before folder.prepare(_, _) { not folder.save_sheet called }
 // No sheet is saved but the plan's own.
 claim never uses folder.save_sheet except [save_sheets]
 
+// NEW isn't touched unless the plan is accepted, and isn't one of the old sheets.
+claim before new_plan.save(_, _, _) { folder.prepare returned _ }
+claim never uses new_plan.save except [save_files]
+
 // Saves a picture of each cart shelf, and lists the parts over 5 kg that are outside the
 // waist-to-shoulder band, and the shelves that are over a limit. Exits with 1 if there are any.
 data Options {
@@ -131,9 +135,25 @@ fn save_sheets(given: Plan, loading: Plan, out: Path) -> Outcome {
   outcome
 }
 
+// NEW has been found to be neither the plan's own file nor one of the folder's sheets.
+spec fn was_checked(options: Options, source: Source) -> Bool {
+  if options.new_file is some(file) {
+    any new_plan.check_place(path, plan_file, out) returned _ {
+      path == file.path() and plan_file == source.file and out == options.out.path()
+    }
+  }
+}
+
 // NEW comes between the old sheets and the new, so that no sheet shows a move that NEW lacks.
 fn save_files(options: Options, source: Source, given: Plan, loading: Plan) -> Outcome {
   proved require has_same_parts(given, loading)
+  claim before folder.prepare(_, _) { was_checked(options, source) }
+  claim before new_plan.save(path, _, _) { options.new_file is some(file) and path == file.path() }
+
+  // NEW has been saved with the very plan that's drawn and listed.
+  claim before save_sheets(_, drawn, _) {
+    options.new_file is none or any new_plan.save(_, _, saved) returned _ { saved == drawn }
+  }
 
   out = options.out.path()
   if options.new_file is some(file) { check_new_file(file.path(), source, out) }
@@ -217,6 +237,10 @@ fn run(options: Options) -> u8 {
   // It's the plan's own file that the clearing has to spare.
   claim before folder.prepare(_, spared) {
     any read_source(_) returned source { spared == source.file }
+  }
+
+  claim before save_files(asked, input, _, _) {
+    asked == options and any read_source(_) returned source { input == source }
   }
 
   // A run that can't save every sheet prints no list.

@@ -12,6 +12,13 @@ pub table Clash | message: Str {
 }
 
 pub fn check_place(path: Path, plan_file: io.Stat?, out: Path) {
+  claim if succeeds { folder.has_sheet_at(out, path) returned false }
+  claim if succeeds and plan_file is some(input) {
+    any io.stat(asked) returned found {
+      asked == path and not (found is some(there) and there.is_same_file(input))
+    }
+  }
+
   // A save goes through a link, even one to a sheet that isn't there yet.
   if folder.has_sheet_at(out, path) or folder.has_sheet_at(out, file_details.resolve_link(path)) {
     fail Clash.sheet
@@ -23,6 +30,13 @@ pub fn check_place(path: Path, plan_file: io.Stat?, out: Path) {
 }
 
 pub fn save(path: Path, source: [u8], rearranged: Plan) {
+  claim before io.save(saved, file, _) {
+    saved == path and json.decode_strict<Plan>(file) returns reread and reread == rearranged
+  }
+
+  claim if succeeds { io.save returned _ }
+  claim never uses files except [io.save]
+
   io.save(path, contents(source, rearranged))
 }
 
