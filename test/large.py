@@ -6,6 +6,7 @@ import os
 import random
 import re
 import subprocess
+from collections import Counter
 
 WAIST, SHOULDER = 900, 1400
 HEIGHTS = [0, 899, 900, 1150, 1400, 1401, 1900]
@@ -13,6 +14,7 @@ HEIGHTS = [0, 899, 900, 1150, 1400, 1401, 1900]
 # Where src/picture.stet and src/deck.stet put the parts.
 FIRST_CELL, CELL_SIZE, COLUMNS = (267, 123), (224, 184), 4
 FOOT_LEFT, FOOT_BELOW_CELLS, LINE_HEIGHT = 248, 121, 24
+INK = (0x14, 0x18, 0x1F)
 
 rng = random.Random(1)
 
@@ -84,7 +86,7 @@ def check_foot(pixel, height, top, flagged):
     assert (height - top) // LINE_HEIGHT == (len(flagged) + 1 if flagged else 0)
 
 
-def check_sheets(number, cart):
+def check_sheets(number, cart, moved_from={}):
     colors = []
     for shelf in range(1, len(cart["shelves_mm"]) + 1):
         height, pixel = read_ppm(f"sheets/cart-{number}-shelf-{shelf}.ppm")
@@ -97,6 +99,10 @@ def check_sheets(number, cart):
             colors.append((part["pick"], pixel(x + 13, y + 100)))
             label = (f"#{part['pick']}", part["name"], f"{part['grams']:,} g")
             assert read_label(pixel, x, y) == label, part
+            old_shelf = moved_from.get(part["name"])
+            tab = "MOVE" if must_flag(cart, part) else f"FROM {old_shelf}" if old_shelf else ""
+            assert read_text(pixel, x + 12, y + 5, 2, len(tab)) == tab, part
+            assert (pixel(x + 8, y + 8) == INK) == bool(old_shelf), part
 
         rows = max(math.ceil(len(parts) / COLUMNS), 2)
         foot = FIRST_CELL[1] + rows * CELL_SIZE[1] + FOOT_BELOW_CELLS
@@ -122,3 +128,24 @@ assert run.stdout.splitlines()[-1].startswith(f"{len(flagged)} parts over")
 assert len(os.listdir("sheets")) == sum(len(cart["shelves_mm"]) for cart in carts)
 for number, cart in enumerate(carts, 1):
     check_sheets(number, cart)
+
+# Every flagged part of this cart has to swap places with a light one.
+full = make_cart("Full", 1500) | {"shelves_mm": [300, 900, 1400, 1900]}
+full["max_parts"] = [sum(part["shelf"] == shelf for part in full["parts"]) for shelf in (1, 2, 3, 4)]
+given = {"band": plan["band"], "carts": [full]}
+command = [os.environ["PROGRAM"], "--rearrange", "new.json", "-", "sheets"]
+run = subprocess.run(command, input=json.dumps(given), capture_output=True, text=True)
+assert (run.returncode, run.stderr) == (0, ""), run.stderr
+
+with open("new.json") as file:
+    (cart,) = json.load(file)["carts"]
+pairs = list(zip(full["parts"], cart["parts"], strict=True))
+assert all(old | {"shelf": new["shelf"]} == new for old, new in pairs)
+assert Counter(old["shelf"] for old, _ in pairs) == Counter(new["shelf"] for _, new in pairs)
+
+moves = [(old, new) for old, new in sorted(pairs, key=lambda pair: pair[0]["pick"]) if old != new]
+assert len(moves) == 2 * sum(must_flag(full, part) for part in full["parts"])
+assert re.findall(r"MOVED pick \d+: (\S+),.* from shelf (\d) to shelf (\d)", run.stdout) == [
+    (old["name"], str(old["shelf"]), str(new["shelf"])) for old, new in moves
+]
+check_sheets(1, cart, {old["name"]: old["shelf"] for old, _ in moves})
