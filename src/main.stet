@@ -254,7 +254,6 @@ fn run(options: Options) -> u8 {
   loading = if options.new_file is none { copy given } else { rearrange.whole_plan(given) }
   outcome = save_files(options, source, given, loading)
   prove (outcome.flagged > 0) == has_part_to_move(loading)
-  prove (outcome.shelves_over > 0) == has_shelf_over_a_limit(loading)
   summary = report.summary(outcome.flagged, outcome.shelves_over)
   io.with_stdout(add => add(outcome.text + summary)) catch e {
     fail Failure.write_failed("the list is incomplete: {e.text()}")

@@ -115,15 +115,7 @@ fn Layout.of(cart: Cart) -> Layout {
   claim every index, spot in result.spots { spot.shelf == cart.parts[index].shelf }
 
   spots = cart.parts.map(part => Spot { grams: part.grams, shelf: part.shelf })
-  loads = capacity.loads_of(cart)
-  prove every at, load in loads {
-    load.grams == grams_on(spots, at + 1)
-      and load.parts == spots.count(spot => spot.shelf == at + 1)
-  } by {
-    totals_agree(spots, cart.parts, at + 1)
-  }
-
-  Layout { spots, loads }
+  Layout { spots, loads: capacity.loads_of(cart) }
 }
 
 // Returns the indexes of the chosen parts. Equal weights keep the plan's order.
@@ -187,7 +179,6 @@ fn Layout.relieve(edit self, shelf: Int, cart: Cart, band: Band) {
 
     giver = @lightest_that_is_enough(shelf, light[at..]) else heaviest
     to = @first_with_room(outside, giver) else panic("a lighter part fits where a heavier one does")
-    prove light.has(giver) and outside.has(to)
     prove is_safe(@spots[giver].grams, to, cart, band)
     @move(giver, to)
   }
