@@ -1,7 +1,7 @@
 # Notes
 
 ## Open questions
-None.
+- **Is a fixed part that's over 5000 g and outside the band meant to stay flagged?** The ticket on fixed parts says that nobody is asked to move one, and SPEC.md that such a part is always flagged. The picker still has to lift it, so both are kept: it's flagged, with no advice to move it. A plan that has one exits with 1 until the planner changes it.
 
 ## Rules that must always hold
 1. A part over 5000 g on a shelf outside the waist-to-shoulder band is always flagged: outlined in red, and listed.
@@ -16,6 +16,8 @@ None.
 10. Rearranging never makes a cart worse: no part becomes flagged, and every shelf that gains a part ends within its limits.
 11. Rearranging changes nothing but which of its cart's shelves a part is on, and every such change is listed, once.
 12. Running NEW without `--rearrange` gives the same exit code and list, less the MOVED lines.
+13. A fixed part never changes shelf, and nobody is told to move it.
+14. Marking a part as fixed changes nothing on any other cart.
 
 ## Other rules
 - A shelf exactly at waist or shoulder height is within the band.
@@ -27,7 +29,7 @@ None.
 - An empty shelf gets a sheet too.
 - Where shelves are too close for all their numbers to fit in the side view, the sheet's own shelf keeps its number, and then those that come first in the plan.
 - Shelves may be listed in any order, and names may repeat. N in a file's name is the cart's place in the plan.
-- A plan's other mistakes are broken JSON, a missing, unknown or repeated field, a value of the wrong kind, a negative weight, height or limit, a list of limits that's null or doesn't have one for each shelf, a waist that isn't below the shoulder, and a part on a shelf that its cart lacks. A cart that has shelves and no parts is sound.
+- A plan's other mistakes are broken JSON, a missing, unknown or repeated field, a value of the wrong kind, a negative weight, height or limit, a list of limits that's null or doesn't have one for each shelf, a `fixed` that's null, a waist that isn't below the shoulder, and a part on a shelf that its cart lacks. A cart that has shelves and no parts is sound.
 - A refused plan exits with 2, prints no list and leaves the folder as it was. The message says "no carts", or names the first cart that has "no shelves", even if a part is on a missing shelf too.
 - A plan whose own file is one of the folder's `cart-N-shelf-M.ppm` is refused, whether it's named or redirected with `<`. One that comes through a pipe or `<>` can't be recognized.
 - A named plan can't be a link that's in the sheets' folder and leads out of it. That exits with 2.
@@ -44,16 +46,21 @@ None.
 ### Limits
 - A shelf over a limit gets an OVERLOADED line, an OVERFULL line or both, in that order, before its FLAGGED lines. It counts once in the list's last line, which is left out if there's no such shelf, and it makes the exit code 1.
 - Its sheet has the same lines at the foot, and a badge that says OVER A LIMIT and never "Nothing to move". They're black, since only a flag is red.
-- A flagged part's advice names only the band's shelves where it fits, or says that none has room. Each part is judged alone, so two may be sent to a shelf that has room for either.
+- Unless it's fixed, a flagged part's advice names only the band's shelves where it fits, or says that none has room. Each part is judged alone, so two may be sent to a shelf that has room for either.
 - At a sheet's foot, flagged parts with the same advice are listed together under it.
 
 ### Rearranging
-- A cart's flagged parts get one turn each, heaviest first. Equal weights go in the plan's order. "Nearest" is by height from the shelf of the part that's moving, which may be one that gives way, with ties to the lower shelf number.
+- A cart's flagged parts, apart from fixed ones, get one turn each, heaviest first. Equal weights go in the plan's order. "Nearest" is by height from the shelf of the part that's moving, which may be one that gives way, with ties to the lower shelf number.
 - In its turn, a part moves to the nearest shelf in the band where it fits. Failing that, it counts as gone from its old shelf, and room is tried for on each of the band's shelves, nearest first. Failing that, it stays, flagged.
-- A part can give way if it's 5000 g or less and fits on a shelf outside the band, and it goes to the nearest of those. The lightest that alone makes enough room moves. If none does, the heaviest moves, and so on. If enough room can't be made, those moves are undone.
+- A part can give way if it isn't fixed, is 5000 g or less and fits on a shelf outside the band, and it goes to the nearest of those. The lightest that alone makes enough room moves. If none does, the heaviest moves, and so on. If enough room can't be made, those moves are undone.
 - Nothing else moves, even off a shelf that's over a limit.
 - MOVED lines come under their cart's line, in pick order, with ties in the plan's order. A moved part's box has a black tag such as FROM 1.
 - NEW is the plan's file byte for byte, apart from the moved parts' `shelf` numbers. It's saved even if nothing moved.
 - NEW is saved after the old sheets are removed and before the new ones are saved, so no sheet shows moves that NEW lacks. If it can't be saved, the run exits with 3, prints no list, and leaves an earlier NEW whole and the folder without sheets. NEW may be in FOLDER, but no other folder is made for it.
 - If NEW is the plan's own file or has a sheet's name in FOLDER, or is a link to either, the run exits with 2 and changes nothing. A plan that comes through a pipe or `<>` can't be recognized here either. A refused plan leaves NEW alone.
 - If NEW only comes to lead to a sheet once FOLDER has been made, or an old sheet that's a link removed, it's refused then. A NEW that's a link out of FOLDER, or into a folder that isn't there yet, can't be saved.
+
+### Fixed parts
+- A fixed part counts toward its shelf's limits like any other, and its box has a black FIXED tag.
+- One that's over 5000 g and outside the band is outlined in red, has a FLAGGED line, counts in the list's total and makes the exit code 1. In place of advice, its line and the sheet's foot say "Fixed to this shelf.", and its box says FIXED and not MOVE.
+- A badge such as 2 TO MOVE leaves out fixed parts. If all of a sheet's flagged parts are fixed, it says 2 FLAGGED, in red, and never "Nothing to move".
