@@ -3,12 +3,12 @@
 import printf
 import ./capacity { count_on, count_over_a_limit, fits, gram_limit, grams_on, part_limit }
 import ./plan { Band, Cart, Entry, Part, Plan }
-import ./reach { count_to_move, must_move }
+import ./reach { count_flagged, must_be_flagged }
 
 // `given` is the plan as it was read, and `loading` is the same plan after any rearranging.
 pub spec fn of_plan(given: Plan, loading: Plan) -> [u8] {
   of_carts(given.carts, loading.carts, loading.band)
-    + total(count_to_move(loading.carts, loading.band))
+    + total(count_flagged(loading.carts, loading.band))
     + total_over(count_over_a_limit(loading.carts))
 }
 
@@ -57,7 +57,7 @@ pub spec fn of_shelves(cart_number: Int, cart: Cart, band: Band, last: Int) -> [
   of_shelves(cart_number, cart, band, last - 1)
     + shelf_line(cart_number, cart, band, last)
     + limit_lines(cart, last)
-    + flag_lines(to_move(cart, band, last), cart, band)
+    + flag_lines(flagged_on(cart, band, last), cart, band)
 }
 
 pub spec fn shelf_line(cart_number: Int, cart: Cart, band: Band, shelf: Int) -> [u8] {
@@ -99,15 +99,15 @@ spec fn overfull(cart: Cart, shelf: Int) -> [u8] {
     + ".\n".bytes
 }
 
-// A shelf's parts that have to be moved, in pick order.
-pub spec fn to_move(cart: Cart, band: Band, shelf: Int) -> [Part] {
+// A shelf's flagged parts, in pick order.
+pub spec fn flagged_on(cart: Cart, band: Band, shelf: Int) -> [Part] {
   // Each is there as often as in the plan, and no other part is.
   claim is_permutation(
     result,
-    cart.parts.filter(part => part.shelf == shelf and must_move(part, cart, band)),
+    cart.parts.filter(part => part.shelf == shelf and must_be_flagged(part, cart, band)),
   )
 
-  cart.shelf_in_pick_order(shelf).filter(part => must_move(part, cart, band))
+  cart.shelf_in_pick_order(shelf).filter(part => must_be_flagged(part, cart, band))
 }
 
 pub spec fn flag_lines(parts: [Part], cart: Cart, band: Band) -> [u8] {

@@ -8,7 +8,7 @@ import ./listing
 import ./new_plan
 import ./picture
 import ./plan { Plan }
-import ./reach { count_to_move, must_move }
+import ./reach { count_flagged, must_be_flagged }
 import ./rearrange
 import ./report
 import ./sheets
@@ -80,7 +80,7 @@ spec fn has_same_parts(given: Plan, loading: Plan) -> Bool {
 // `given` is the plan before any rearranging.
 fn save_sheets(given: Plan, loading: Plan, out: Path) -> Outcome {
   proved require has_same_parts(given, loading)
-  claim if succeeds { result.flagged == count_to_move(loading.carts, loading.band) }
+  claim if succeeds { result.flagged == count_flagged(loading.carts, loading.band) }
   claim if succeeds { result.shelves_over == count_over_a_limit(loading.carts) }
   claim if succeeds {
     result.text == listing.of_carts(given.carts, loading.carts, loading.band)
@@ -100,7 +100,7 @@ fn save_sheets(given: Plan, loading: Plan, out: Path) -> Outcome {
 
   var outcome = Outcome {}
   for at, cart in loading.carts {
-    invariant outcome.flagged == count_to_move(loading.carts[..at], loading.band)
+    invariant outcome.flagged == count_flagged(loading.carts[..at], loading.band)
     invariant outcome.shelves_over == count_over_a_limit(loading.carts[..at])
 
     // The earlier carts are all listed.
@@ -114,7 +114,7 @@ fn save_sheets(given: Plan, loading: Plan, out: Path) -> Outcome {
     cart_sheets = sheets.for_cart(cart, loading.band, given.carts[at])
     for done, sheet in cart_sheets {
       invariant outcome.flagged
-        == count_to_move(loading.carts[..at], loading.band)
+        == count_flagged(loading.carts[..at], loading.band)
           + cart_sheets[..done].sum(each => each.flag_count())
 
       // Saving this cart's sheets doesn't undo that.
@@ -190,9 +190,9 @@ fn sheets_not_saved(cause: io.Error) -> Failure {
   :write_failed("not all sheets were saved: {cause}")
 }
 
-spec fn has_part_to_move(loading: Plan) -> Bool {
+spec fn has_flagged_part(loading: Plan) -> Bool {
   any cart in loading.carts {
-    any part in cart.parts { must_move(part, cart, loading.band) }
+    any part in cart.parts { must_be_flagged(part, cart, loading.band) }
   }
 }
 
@@ -218,7 +218,7 @@ fn run(options: Options) -> u8 {
     any save_sheets(given, loading, _) returned _ {
       io.printed() == listing.of_plan(given, loading)
         and result
-          == if has_part_to_move(loading) or has_shelf_over_a_limit(loading) { 1 } else { 0 }
+          == if has_flagged_part(loading) or has_shelf_over_a_limit(loading) { 1 } else { 0 }
     }
   }
 
@@ -253,7 +253,7 @@ fn run(options: Options) -> u8 {
   given = plan.parse(source.bytes) catch e { fail Failure.bad_input(e.message) }
   loading = if options.new_file is none { copy given } else { rearrange.whole_plan(given) }
   outcome = save_files(options, source, given, loading)
-  prove (outcome.flagged > 0) == has_part_to_move(loading)
+  prove (outcome.flagged > 0) == has_flagged_part(loading)
   summary = report.summary(outcome.flagged, outcome.shelves_over)
   io.with_stdout(add => add(outcome.text + summary)) catch e {
     fail Failure.write_failed("the list is incomplete: {e.text()}")

@@ -21,12 +21,12 @@ pub spec fn must_flag(grams: Int, height: Int, band: Band) -> Bool {
   grams > 5000 and not band.waist_mm <= height <= band.shoulder_mm
 }
 
-pub spec fn must_move(part: Part, cart: Cart, band: Band) -> Bool {
+pub spec fn must_be_flagged(part: Part, cart: Cart, band: Band) -> Bool {
   cart.shelves_mm.get(part.shelf - 1) is some(height) and must_flag(part.grams, height, band)
 }
 
-pub spec fn count_to_move(carts: [Cart], band: Band) -> Int {
-  carts.sum(cart => cart.parts.count(part => must_move(part, cart, band)))
+pub spec fn count_flagged(carts: [Cart], band: Band) -> Int {
+  carts.sum(cart => cart.parts.count(part => must_be_flagged(part, cart, band)))
 }
 
 pub fn is_unsafe(grams: Grams, zone: Zone) -> Bool {

@@ -1,7 +1,7 @@
 // Moves each cart's flagged parts into the band, as far as its shelves' limits allow.
 import ./capacity { Load, gram_limit, is_within_limits, part_limit }
 import ./plan { Band, Cart, Grams, Part, Plan }
-import ./reach { must_flag, must_move }
+import ./reach { must_flag, must_be_flagged }
 
 // Nothing has changed but which of the cart's shelves its parts are on.
 pub spec fn differs_only_in_shelves(given: Cart, cart: Cart) -> Bool {
@@ -15,7 +15,7 @@ pub spec fn differs_only_in_shelves(given: Cart, cart: Cart) -> Bool {
 spec fn is_no_worse(given: Cart, cart: Cart, band: Band) -> Bool {
   every index, part in cart.parts {
     given.parts.get(index) == part
-      or (not must_move(part, cart, band) and is_within_limits(cart, part.shelf))
+      or (not must_be_flagged(part, cart, band) and is_within_limits(cart, part.shelf))
   }
 }
 

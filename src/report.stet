@@ -1,10 +1,10 @@
-// The printed list of parts to move.
+// The printed list of shelves and flagged parts.
 import printf
 import ./capacity { Load }
 import ./folder
 import ./listing
 import ./plan { Band, Cart, Entry, Part }
-import ./reach { must_move }
+import ./reach { must_be_flagged }
 import ./sheets { Sheet, Tile }
 
 pub fn describe_part(part: Part) -> Text {
@@ -89,7 +89,7 @@ pub fn for_cart(
         + listing.shelf_line(cart_number, cart, band, at + 1)
         + listing.limit_lines(cart, at + 1)
     parts = sheet.flagged_parts()
-    prove parts == listing.to_move(cart, band, at + 1) by {
+    prove parts == listing.flagged_on(cart, band, at + 1) by {
       flags_pick_out_parts(sheet.tiles, cart, band)
     }
 
@@ -138,9 +138,9 @@ fn moves(given: Cart, cart: Cart) -> Text {
 }
 
 proof fn flags_pick_out_parts(tiles: [Tile], cart: Cart, band: Band) {
-  require every tile in tiles { tile.is_flagged == must_move(tile.part, cart, band) }
+  require every tile in tiles { tile.is_flagged == must_be_flagged(tile.part, cart, band) }
   claim tiles.filter(tile => tile.is_flagged).map(tile => tile.part)
-    == tiles.map(tile => tile.part).filter(part => must_move(part, cart, band))
+    == tiles.map(tile => tile.part).filter(part => must_be_flagged(part, cart, band))
 
   if not tiles.is_empty() { flags_pick_out_parts(tiles[..tiles.size - 1], cart, band) }
 }

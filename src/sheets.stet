@@ -2,7 +2,7 @@
 import ./capacity { Load }
 import ./plan { Band, Cart, Entry, Millimeters, Part }
 import ./ramp { PickOrder, Step }
-import ./reach { Zone, must_flag, must_move }
+import ./reach { Zone, must_flag, must_be_flagged }
 
 // One part as it's drawn. `moved_from` is its old shelf, if rearranging has moved it.
 pub data Tile { part: Part, step: Step, is_flagged: Bool, moved_from: Int? }
@@ -36,7 +36,7 @@ pub spec fn Sheet.shows(self, cart: Cart, band: Band, shelf: Int) -> Bool {
     and (@zone is :high) == (@height > band.shoulder_mm)
     and @load.is_of(cart, shelf)
     and @tiles.map(tile => tile.part) == cart.shelf_in_pick_order(shelf)
-    and every tile in @tiles { tile.is_flagged == must_move(tile.part, cart, band) }
+    and every tile in @tiles { tile.is_flagged == must_be_flagged(tile.part, cart, band) }
 }
 
 // The cart's first pick starts the ramp, and its last one ends it, if that's a different pick.
@@ -70,9 +70,9 @@ pub fn for_cart(cart: Cart, band: Band, given: read Cart? = none) -> List<Sheet>
     }
   }
 
-  // The sheets have as many flags between them as the cart has parts to move.
+  // The sheets have as many flags between them as the cart has parts to flag.
   claim result.sum(sheet => sheet.flag_count())
-    == cart.parts.count(part => must_move(part, cart, band))
+    == cart.parts.count(part => must_be_flagged(part, cart, band))
 
   // A later pick is never earlier on the ramp, even from one shelf to another.
   claim every sheet in result {
@@ -111,11 +111,12 @@ pub fn for_cart(cart: Cart, band: Band, given: read Cart? = none) -> List<Sheet>
 proof fn flags_add_up(cart: Cart, band: Band, first_sheets: [Sheet]) {
   require every at, sheet in first_sheets {
     sheet.flag_count()
-      == cart.parts.count(part => part.shelf == at + 1 and must_move(part, cart, band))
+      == cart.parts.count(part => part.shelf == at + 1 and must_be_flagged(part, cart, band))
   }
 
-  claim first_sheets.sum(sheet => sheet.flag_count())
-    == cart.parts.count(part => part.shelf <= first_sheets.size and must_move(part, cart, band))
+  claim first_sheets.sum(sheet => sheet.flag_count()) == cart.parts.count(
+    part => part.shelf <= first_sheets.size and must_be_flagged(part, cart, band)
+  )
 
   if not first_sheets.is_empty() {
     flags_add_up(cart, band, first_sheets[..first_sheets.size - 1])
@@ -153,7 +154,7 @@ fn for_shelf(
   }
 
   claim result.flag_count()
-    == cart.parts.count(part => part.shelf == shelf and must_move(part, cart, band))
+    == cart.parts.count(part => part.shelf == shelf and must_be_flagged(part, cart, band))
 
   height = cart.shelves_mm[shelf - 1]
   zone = reach.zone(band, height)
@@ -170,9 +171,11 @@ fn for_shelf(
 
   prove tiles.map(tile => tile.part) == entries.map(entry => entry.part)
   prove tiles.count(tile => tile.is_flagged)
-    == tiles.map(tile => tile.part).count(part => must_move(part, cart, band))
-  prove tiles.map(tile => tile.part).count(part => must_move(part, cart, band))
-    == cart.parts.filter(part => part.shelf == shelf).count(part => must_move(part, cart, band))
+    == tiles.map(tile => tile.part).count(part => must_be_flagged(part, cart, band))
+  prove tiles.map(tile => tile.part).count(part => must_be_flagged(part, cart, band))
+    == cart.parts
+      .filter(part => part.shelf == shelf)
+      .count(part => must_be_flagged(part, cart, band))
   Sheet { shelf, height, zone, load, tiles }
 }
 
