@@ -137,6 +137,20 @@ test "a list of limits that's too short exits with 2, and is named" with scenari
   })
 }
 
+test "a `fixed` that isn't true or false exits with 2, and is named" with scenarios {
+  (options, value, reason) =
+    each(("--rearrange new.json ", `"yes"`, "must be true or false"), ("", "null", "is null"))
+  input = unsafe_plan.replace(`"pick"`, "\"fixed\": {value}, \"pick\"")
+  with_tool(() => {
+    expect run_command("{options}- out", input: input) == CommandResult {
+      exit_code: 2,
+      stderr: "cart-sheets: line 3: \"carts[0].parts[0].fixed\": {reason}\n",
+    }
+
+    expect not io.exists("new.json") and not io.exists("out")
+  })
+}
+
 test "a plan that can't be read exits with 2" with scenarios {
   with_tool(() => {
     expect run_command("x out")

@@ -19,6 +19,13 @@ test "only the shelf numbers change, however the plan is laid out and whatever i
   expect contents(given, plan.parse(given)) == given.bytes
 }
 
+test "`fixed` is kept just as it was written, even if it's false" {
+  field = each(`"fixed": true`, `"fixed":false`, `"\u0066ixed" :  true `)
+  given = sample.replace(`"shelf"`, field + `, "shelf"`)
+  wanted = given.replace(`"shelf": 1`, `"shelf": 2`)
+  expect contents(given, plan.parse(wanted)) == wanted.bytes
+}
+
 test "any parts can be given new shelves" (name: Text, parts: List<(Part, u8, u8)>) {
   cart = Cart { name, shelves_mm: List.filled(256, 0), parts: [] }
   var given = Plan { ..plan.parse(sample), carts: [cart, cart] }, wanted = copy given

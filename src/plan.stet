@@ -11,7 +11,8 @@ pub data Band { waist_mm: Millimeters, shoulder_mm: Millimeters }
   where waist_mm < shoulder_mm, "the waist must be lower than the shoulder"
 
 // `shelf` counts from 1 along the cart's `shelves_mm`. Parts are picked in rising order of `pick`.
-pub data Part { name: Text, grams: Grams, shelf: Int, pick: Int }
+// A `fixed` part rides in a holder that's bolted to its shelf.
+pub data Part { name: Text, grams: Grams, shelf: Int, pick: Int, fixed: Bool = false }
 
 // `max_grams` and `max_parts` have a limit for each shelf, or are missing if there's none.
 pub data Cart {

@@ -83,6 +83,23 @@ test "limits are refused by name, unless they're a whole number of 0 or more for
   expect refusal(`"parts"`, "\"{field}\": {list}, \"parts\"") == message
 }
 
+test "a part is fixed only if it says so" {
+  (field, fixed) = each(("", false), (`"fixed": false, `, false), (`"fixed": true, `, true))
+  expect parse(sample.replace(`"pick"`, field + `"pick"`)).carts[0].parts
+    == [Part { name: "Hub", grams: 6000, shelf: 1, pick: 1, fixed }]
+}
+
+test "`fixed` is refused by name, unless it's true or false" {
+  (value, reason) = each(
+    ("null", "is null"),
+    (each(`"yes"`, `"true"`, `""`, "0", "1", "[]", "[true]", `{}`), "must be true or false"),
+    (`true, "fixed": false`, "appears twice"),
+  )
+
+  expect refusal(`"pick"`, "\"fixed\": {value}, \"pick\"")
+    == "line 3: \"carts[0].parts[0].fixed\": {reason}"
+}
+
 test "a repeated list is refused, so that it can't hide the first one's parts" {
   expect refusal("}]}]}", `}], "parts": []}]}`) == `line 3: "carts[0].parts": appears twice`
   expect refusal("}]}]}", `}]}], "carts": []}`) == `line 3: "carts": appears twice`
