@@ -127,6 +127,16 @@ test "a flagged part is only sent to the shelves where it fits" with scenarios {
   })
 }
 
+const fixed_over_limits: Str = embed "../test/plans/fixed-over-limits.json"
+const fixed_over_limits_list: Str = embed "../test/plans/fixed-over-limits.txt"
+
+test "fixed parts count toward their shelves' limits" with scenarios {
+  with_tool(() => {
+    expect run_command("- out", input: fixed_over_limits)
+      == CommandResult { exit_code: 1, stdout: fixed_over_limits_list }
+  })
+}
+
 test "a list of limits that's too short exits with 2, and is named" with scenarios {
   limits = `"max_grams": [9000, 9000], "max_parts": [4], "parts"`
   with_tool(() => {
@@ -342,6 +352,14 @@ const giving_way: Str = embed "../test/plans/giving-way.json"
 const giving_way_list: Str = embed "../test/plans/giving-way.txt"
 const no_room: Str = embed "../test/plans/no-room.json"
 const no_room_list: Str = embed "../test/plans/no-room.txt"
+const fixed_sensor: Str = embed "../test/plans/fixed-sensor.json"
+const fixed_sensor_list: Str = embed "../test/plans/fixed-sensor.txt"
+const fixed_pump: Str = embed "../test/plans/fixed-pump.json"
+const fixed_pump_list: Str = embed "../test/plans/fixed-pump.txt"
+const fixed_next_shelf: Str = embed "../test/plans/fixed-next-shelf.json"
+const fixed_next_shelf_list: Str = embed "../test/plans/fixed-next-shelf.txt"
+const fixed_no_room: Str = embed "../test/plans/fixed-no-room.json"
+const fixed_no_room_list: Str = embed "../test/plans/fixed-no-room.txt"
 
 test "a rearranged plan is listed, and NEW gives the same list less the moves" with scenarios {
   run_as_written()
@@ -349,6 +367,10 @@ test "a rearranged plan is listed, and NEW gives the same list less the moves" w
     (room_in_band, room_in_band_list, 1),
     (giving_way, giving_way_list, 0),
     (no_room, no_room_list, 1),
+    (fixed_sensor, fixed_sensor_list, 0),
+    (fixed_pump, fixed_pump_list, 0),
+    (fixed_next_shelf, fixed_next_shelf_list, 0),
+    (fixed_no_room, fixed_no_room_list, 1),
   )
 
   unmoved = stdout.split('\n').filter(line => not line.starts_with("  MOVED")).join("\n")
@@ -357,6 +379,16 @@ test "a rearranged plan is listed, and NEW gives the same list less the moves" w
     expect run_command("--rearrange new.json - out", input: input)
       == CommandResult { exit_code, stdout }
     expect run_command("new.json out") == CommandResult { exit_code, stdout: unmoved }
+  })
+}
+
+test "fixed parts are still fixed when NEW is rearranged in its turn" with scenarios {
+  run_as_written()
+  result = CommandResult { exit_code: 1, stdout: fixed_no_room_list }
+  with_tool(() => {
+    expect run_command("--rearrange new.json - out", input: fixed_no_room) == result
+    expect run_command("--rearrange newer.json new.json out") == result
+    expect read_file("newer.json") == fixed_no_room
   })
 }
 

@@ -1,4 +1,4 @@
-// Moves each cart's flagged parts into the band, as far as its shelves' limits allow.
+// Moves each cart's flagged parts into the band, as far as its limits and fixed parts allow.
 import ./capacity { Load, gram_limit, is_within_limits, part_limit }
 import ./plan { Band, Cart, Grams, Part, Plan }
 import ./reach { must_flag, must_be_flagged }
@@ -36,7 +36,7 @@ fn one_cart(given: Cart, band: Band) -> Cart {
   claim is_no_worse(given, result, band)
 
   var layout = Layout.of(given)
-  flagged = layout.heaviest_first(spot => {
+  flagged = layout.movable_heaviest_first(given, spot => {
     reach.is_unsafe(spot.grams, reach.zone(band, given.shelves_mm[spot.shelf - 1]))
   })
 
@@ -118,11 +118,11 @@ fn Layout.of(cart: Cart) -> Layout {
   Layout { spots, loads: capacity.loads_of(cart) }
 }
 
-// Returns the indexes of the chosen parts. Equal weights keep the plan's order.
-fn Layout.heaviest_first(self, is_chosen: fn(Spot) -> Bool) -> List<Int> {
+// Returns the indexes of the chosen parts that aren't fixed. Equal weights keep the plan's order.
+fn Layout.movable_heaviest_first(self, cart: Cart, is_chosen: fn(Spot) -> Bool) -> List<Int> {
   var indexes = List<Int>()
   for index, spot in @spots {
-    if is_chosen(spot) { indexes.push(index) }
+    if is_chosen(spot) and not cart.parts[index].fixed { indexes.push(index) }
   }
 
   indexes.sorted_by(index => -@spots[index].grams)
@@ -169,7 +169,10 @@ fn Layout.relieve(edit self, shelf: Int, cart: Cart, band: Band) {
   claim @is_of(cart) and @is_no_worse(cart, band, shelf)
 
   outside = nearest_first(cart, shelf, band, in_band: false)
-  light = @heaviest_first(spot => spot.shelf == shelf and spot.grams <= reach.heavy_above_grams)
+  light = @movable_heaviest_first(cart, spot => {
+    spot.shelf == shelf and spot.grams <= reach.heavy_above_grams
+  })
+
   for at, heaviest in light {
     invariant @is_of(cart) and @is_no_worse(cart, band, shelf)
     invariant every index in light { cart.parts.get(index) is some(part) and part.grams <= 5000 }

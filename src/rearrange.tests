@@ -67,6 +67,27 @@ test "nothing else moves, even off a shelf that's over a limit" {
   expect shelves_after(Cart { ..cart, max_parts: [0, 0, 9, 9] }) == [1, 2, 2]
 }
 
+fn with_fixed(take cart: Cart, indexes: [Int]) -> Cart {
+  for index in indexes { cart.parts[index].fixed = true }
+  cart
+}
+
+test "a fixed part is passed over, whether it's the lightest that's enough or the heaviest" {
+  cart = cart_with([300, 1000], [(6000, 1), (1000, 2), (2000, 2), (3000, 2)])
+  (excess, fixed, shelves) =
+    each((1000, 1, [2, 2, 1, 2]), (3000, 3, [2, 1, 1, 2]), (3001, 3, [1, 2, 2, 2]))
+
+  expect shelves_after(with_fixed(Cart { ..cart, max_grams: [99_000, 12_000 - excess] }, [fixed]))
+    == shelves
+}
+
+test "a flagged part that's fixed stays, and leaves the room in the band to another" {
+  cart = cart_with([each(300, 1500), 1000], [(9000, 1), (6000, 1), (100, 2)])
+  (room, shelves) = each((9, [1, 2, 2]), (1, [1, 2, 1]))
+  expect shelves_after(with_fixed(Cart { ..cart, max_parts: [9, room] }, [0])) == shelves
+  expect shelves_after(with_fixed(Cart { ..cart, max_parts: [9, room] }, [0, 1])) == [1, 1, 2]
+}
+
 test "the largest weights and heights don't overflow" {
   most = Int.max_value()
   cart = cart_with([0, 1000, most], [(most, 1), (most, 3), (most, 3)])
@@ -99,7 +120,7 @@ fn moved(take cart: Cart, index: Int, shelf: Int) -> Cart {
 fn indexes_of(cart: Cart) -> List<Int> { List.filled_by(cart.parts.size, index => index) }
 
 fn refuge(cart: Cart, part: Part) -> Int? {
-  if part.grams > 5000 { return none }
+  if part.fixed or part.grams > 5000 { return none }
   by_distance(cart, part.shelf).first_where(shelf => {
     not is_in_band(cart, shelf) and fits(cart, part.grams, shelf)
   })
@@ -120,6 +141,7 @@ fn with_room(cart: Cart, grams: Int, shelf: Int) -> Cart? {
 
 fn after_turn(cart: Cart, index: Int) -> Cart {
   part = cart.parts[index]
+  if part.fixed { return cart }
   shelves = by_distance(cart, part.shelf).filter(shelf => is_in_band(cart, shelf))
   for shelf in shelves {
     if fits(cart, part.grams, shelf) { return moved(cart, index, shelf) }
@@ -176,4 +198,19 @@ test "many carts are rearranged just as the model does it" {
   }
 
   expect with_parts_that_gave_way > 1000
+}
+
+test "so are many carts with fixed parts, and none of those parts moves" {
+  var rng = random.new(2), with_other_moves = 0
+  for _ in 0..20_000 {
+    loose = random_cart(edit rng)
+    fixed = indexes_of(loose).filter(_ => rng.below(4) == 0)
+    given = with_fixed(loose, fixed)
+    cart = one_cart(given, band)
+    expect (given, cart) == (given, model(given))
+    expect fixed.all(index => cart.parts[index] == given.parts[index])
+    if shelves_after(given) != shelves_after(loose) { with_other_moves += 1 }
+  }
+
+  expect with_other_moves > 1000
 }

@@ -1,0 +1,14 @@
+{"band": {"waist_mm": 900, "shoulder_mm": 1400},
+ "carts": [
+  {"name": "A", "shelves_mm": [300, 1000], "max_parts": [3, 3],
+   "parts": [
+    {"name": "Brake disc", "grams": 7200, "shelf": 1, "pick": 1},
+    {"name": "Sensor", "grams": 200, "shelf": 2, "pick": 2, "fixed": true},
+    {"name": "Hose", "grams": 900, "shelf": 2, "pick": 3},
+    {"name": "Bolt box", "grams": 3000, "shelf": 2, "pick": 4}]},
+  {"name": "B", "shelves_mm": [300, 1000], "max_parts": [3, 3],
+   "parts": [
+    {"name": "Brake disc", "grams": 7200, "shelf": 1, "pick": 1},
+    {"name": "Sensor", "grams": 200, "shelf": 2, "pick": 2, "fixed": false},
+    {"name": "Hose", "grams": 900, "shelf": 2, "pick": 3},
+    {"name": "Bolt box", "grams": 3000, "shelf": 2, "pick": 4}]}]}
