@@ -121,6 +121,7 @@ pub spec fn flag_lines(parts: [Part], cart: Cart, band: Band) -> [u8] {
 }
 
 pub spec fn advice(part: Part, cart: Cart, band: Band) -> [u8] {
+  if part.fixed { return "Fixed to this shelf.".bytes }
   if not cart.shelves_mm.any(height => band.waist_mm <= height <= band.shoulder_mm) {
     return "No shelf of this cart is within the band.".bytes
   }

@@ -392,6 +392,26 @@ test "fixed parts are still fixed when NEW is rearranged in its turn" with scena
   })
 }
 
+test "a heavy fixed part outside the band stays flagged, and nobody is told to move it"
+    with scenarios {
+  run_as_written()
+  options = each("", "--rearrange new.json ")
+  input = unsafe_plan.replace(`"pick"`, `"fixed": true, "pick"`)
+  listing = """
+    Cart A
+      Shelf 1 (300 mm, below the waist): 1 part, cart-1-shelf-1.ppm
+        FLAGGED pick 1: Hub, 6,000 g. Fixed to this shelf.
+      Shelf 2 (1000 mm, waist to shoulder): 0 parts, cart-1-shelf-2.ppm
+    1 part over 5,000 g outside the waist-to-shoulder band.
+
+    """
+  with_tool(() => {
+    expect run_command("{options}- out", input: input)
+      == CommandResult { exit_code: 1, stdout: listing }
+    expect read_file("new.json") == if options == "" { none } else { input }
+  })
+}
+
 test "NEW is saved even if nothing moved, and the sheets are the rearranged plan's" with scenarios {
   run_as_written()
   (name, input) = each(("unsafe.json", unsafe_plan), ("safe.json", safe_plan))

@@ -378,6 +378,20 @@ test "the foot puts each flagged part under the shelves that have room for it" {
   ]
 }
 
+test "the foot lists flagged parts that are fixed apart from those to move" {
+  var cart = Cart { ..cart_with(300, [7000, 6000, 5001, 5000]), shelves_mm: [300, 1000] }
+  for index in [0, 2, 3] { cart.parts[index].fixed = true }
+  sheet = sheets.for_cart(cart, band)[0]
+  image = image_of(cart, sheet)
+  expect image.lines_in(foot_of(image, sheet)) == [
+    "Too heavy for this height. Fixed to this shelf.",
+    "- pick 1: Part, 7,000 g",
+    "- pick 3: Part, 5,001 g",
+    "Too heavy for this height. Move to shelf 2.",
+    "- pick 2: Part, 6,000 g",
+  ]
+}
+
 test "a moved part's box is tagged with its old shelf, not in red, and its twin's isn't" {
   hub = Part { name: "Hub", grams: 6000, shelf: 1, pick: 2 }
   parts: List<Part> = [hub, hub, hub, Part { ..hub, grams: 5000, pick: 1 }]

@@ -29,12 +29,13 @@ pub fn describe_excess(load: Load) -> List<Text> {
   sentences
 }
 
-// Says where on this cart a heavy part can go.
+// Says where on this cart a heavy part can go, or why it can't.
 pub fn advice(part: Part, cart: Cart, band: Band, loads: [Load]) -> Text {
   proved require loads.size == cart.shelves_mm.size
   proved require every at, load in loads { load.is_of(cart, at + 1) }
   claim result == listing.advice(part, cart, band)
 
+  if part.fixed { return "Fixed to this shelf." }
   if not cart.shelves_mm.any(height => reach.zone(band, height) is :safe) {
     return "No shelf of this cart is within the band."
   }
@@ -163,6 +164,14 @@ test "the advice names every shelf within the band, or says that there's none" {
   outside = Cart { ..cart, shelves_mm: [899, 1401] }
   expect advice(hub, outside, band, capacity.loads_of(outside))
     == "No shelf of this cart is within the band."
+}
+
+test "a fixed part gets no advice to move, whatever room there is in the band" {
+  band = Band { waist_mm: 900, shoulder_mm: 1400 }
+  hub = Part { name: "Hub", grams: 6000, shelf: 1, pick: 1, fixed: true }
+  (height, room) = each((1000, 1), (1000, 0), (1401, 1))
+  cart = Cart { name: "A", shelves_mm: [300, height], max_parts: [1, room], parts: [hub] }
+  expect advice(hub, cart, band, capacity.loads_of(cart)) == "Fixed to this shelf."
 }
 
 test "a shelf's total is exact, even if it's too large for an Int" {
