@@ -34,11 +34,12 @@ pub fn cell(area: Rect, index: Int) -> Rect {
 pub fn draw(edit canvas: Canvas, sheet: Sheet, area: Rect) {
   draw_shelf(edit canvas, sheet, area)
   for index, tile in sheet.tiles {
-    draw_box(edit canvas, tile, cell(area, index))
-    if tile.is_flagged { draw_flag(edit canvas, cell(area, index)) }
-    if tile.moved_from is some(shelf) {
-      draw_tab(edit canvas, "FROM {shelf}", cell(area, index), ink)
-    }
+    space = cell(area, index)
+    draw_box(edit canvas, tile, space)
+    if tab_of(tile) is some((text, color)) { draw_tab(edit canvas, text, space, color) }
+
+    // This comes last, so that a black tab can't break it.
+    if tile.is_flagged { canvas.outline(space, flag_thickness, flag_red) }
   }
 }
 
@@ -110,13 +111,15 @@ fn draw_top_and_side(edit canvas: Canvas, front: Rect, color: Rgb) {
   }
 }
 
-// The word is there for a gray print, and for people who can't tell red apart.
-fn draw_flag(edit canvas: Canvas, space: Rect) {
-  canvas.outline(space, flag_thickness, flag_red)
-  draw_tab(edit canvas, "MOVE", space, flag_red)
+// A box needs only one tab, since a part that has moved is neither fixed nor flagged.
+fn tab_of(tile: Tile) -> (Text, Rgb)? {
+  if tile.part.fixed { return ("FIXED", ink) }
+
+  // The word is there for a gray print, and for people who can't tell red apart.
+  if tile.is_flagged { return ("MOVE", flag_red) }
+  ("FROM {try tile.moved_from}", ink)
 }
 
-// A box needs only one tab, since a part that has moved is never flagged.
 fn draw_tab(edit canvas: Canvas, text: Str, space: Rect, color: Rgb) {
   tab = Rect { ..space, width: 2 * lettering.cell_width * (text.size + 2), height: 24 }
   canvas.fill(tab, color)

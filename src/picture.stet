@@ -57,9 +57,15 @@ fn draw_heading(edit canvas: Canvas, cart: Cart, sheet: Sheet) {
 }
 
 fn draw_badge(edit canvas: Canvas, sheet: Sheet, badge: Rect) {
-  flagged = sheet.flagged_parts().size
+  flagged = sheet.flagged_parts()
+  to_move = flagged.count(part => not part.fixed)
   var warnings = List<(Text, Rgb)>()
-  if flagged > 0 { warnings.push(("{flagged} TO MOVE", flag_red)) }
+  if to_move > 0 {
+    warnings.push(("{to_move} TO MOVE", flag_red))
+  } else if not flagged.is_empty() {
+    warnings.push(("{flagged.size} FLAGGED", flag_red))
+  }
+
   if sheet.load.is_over() { warnings.push(("OVER A LIMIT", ink)) }
   if warnings.is_empty() {
     canvas.outline(badge, 2, faint_ink)

@@ -160,7 +160,7 @@ test "a shelf gets lighter from back to front, and its edge gets darker going do
 }
 
 // The claims take it for granted that drawing returns.
-test "any part, band and cart can be drawn, with red just if the part has to move" (
+test "any part, band and cart can be drawn, with red just if the part is flagged" (
   any_band: Band,
   name: Text,
   shelves_mm: List<plan.Millimeters>,
@@ -410,4 +410,52 @@ test "a moved part's box is tagged with its old shelf, not in red, and its twin'
   expect tabs == ["FROM 2", "", "FROM 120", ""]
   expect label_of(image, sheet, 2) == ["#2", "Hub", "6,000 g"]
   expect not image.has_red()
+}
+
+// Where FIXED goes on the box that's at `index` on the shelf.
+fn tag_area(sheet: Sheet, index: Int) -> Rect {
+  Rect { ..deck.cell(deck_area(sheet), index), width: 84, height: 24 }
+}
+
+test "a fixed part's box is tagged FIXED in black, and nothing else on the sheet changes" {
+  (height, grams) = each((300, 5000), (1000, 9000))
+  loose = cart_with(height, [grams, grams, grams])
+  var cart = copy loose
+  cart.parts[1].fixed = true
+
+  sheet = sheets.for_cart(cart, band)[0]
+  tag = tag_area(sheet, 1)
+  image = image_of(cart, sheet)
+  expect image.lines_in(tag) == ["FIXED"] and image.at(tag.x, tag.y) == bytes_of(ink)
+
+  with_tag_covered = [cart, loose].map(drawn => {
+    var canvas = draw(drawn, band, sheets.for_cart(drawn, band)[0])
+    canvas.fill(tag, ink)
+    canvas.to_ppm()
+  })
+
+  expect with_tag_covered[0] == with_tag_covered[1]
+}
+
+test "a flagged part that's fixed keeps its whole red outline, and says FIXED and not MOVE" {
+  var cart = cart_with(each(899, 1401), [5001])
+  cart.parts[0].fixed = true
+  sheet = sheets.for_cart(cart, band)[0]
+  image = image_of(cart, sheet)
+  tag = tag_area(sheet, 0)
+  inside_outline = Rect { x: tag.x + 5, y: tag.y + 5, width: tag.width - 5, height: tag.height - 5 }
+  expect image.red_edge(deck.cell(deck_area(sheet), 0)) == 1.0
+  expect image.lines_in(inside_outline) == ["FIXED"]
+  expect image.at(inside_outline.x, inside_outline.y) == bytes_of(ink)
+  expect label_of(image, sheet, 0) == ["#1", "Part", "5,001 g"]
+}
+
+test "the badge counts no fixed part as one to move, and stays red while one is flagged" {
+  (fixed, badge): (List<Int>, Str) =
+    each(([2], "2 TO MOVE"), ([0], "1 TO MOVE"), ([0, 1], "2 FLAGGED"), ([0, 1, 2], "2 FLAGGED"))
+
+  var cart = cart_with(300, [6000, 5001, 5000])
+  for index in fixed { cart.parts[index].fixed = true }
+  image = only_image(cart)
+  expect badge_of(image) == [badge] and is_red(image.at(940, 28))
 }
