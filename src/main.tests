@@ -412,6 +412,29 @@ test "a heavy fixed part outside the band stays flagged, and nobody is told to m
   })
 }
 
+test "fixing parts changes nothing on another cart, even one that's just like it" with scenarios {
+  run_as_written()
+  (options, changed) = (each("", "--rearrange new.json "), each(0, 1))
+  Plan { band, carts } = plan.parse(fixed_sensor)
+  loose = Plan { band, carts: [carts[1], carts[1]] }
+  var marked = copy loose
+  marked.carts[changed].parts[each(0, 1)].fixed = true
+
+  other = 1 - changed
+  with_tool(() => {
+    seen = [loose, marked].map(given => {
+      listing = run_command("{options}- out", input: json.encode(given)).stdout
+      lines = listing.split_text("Cart ")[other + 1].lines().filter(line => line.starts_with(" "))
+      pictures = [1, 2].map(shelf => read_file_bytes("out/cart-{other + 1}-shelf-{shelf}.ppm"))
+      saved = read_file("new.json").map(file => plan.parse(file).carts[other])
+      expect lines.size >= 3 and not pictures.has(none)
+      (lines.join("\n"), pictures, saved)
+    })
+
+    expect seen[0] == seen[1]
+  })
+}
+
 test "NEW is saved even if nothing moved, and the sheets are the rearranged plan's" with scenarios {
   run_as_written()
   (name, input) = each(("unsafe.json", unsafe_plan), ("safe.json", safe_plan))
