@@ -101,8 +101,10 @@ def check_sheets(number, cart, moved_from={}):
             assert read_label(pixel, x, y) == label, part
             old_shelf = moved_from.get(part["name"])
             tab = "MOVE" if must_flag(cart, part) else f"FROM {old_shelf}" if old_shelf else ""
+            if part.get("fixed"):
+                tab = "FIXED"
             assert read_text(pixel, x + 12, y + 5, 2, len(tab)) == tab, part
-            assert (pixel(x + 8, y + 8) == INK) == bool(old_shelf), part
+            assert (pixel(x + 8, y + 8) == INK) == bool(old_shelf or part.get("fixed")), part
 
         rows = max(math.ceil(len(parts) / COLUMNS), 2)
         foot = FIRST_CELL[1] + rows * CELL_SIZE[1] + FOOT_BELOW_CELLS
@@ -129,23 +131,36 @@ assert len(os.listdir("sheets")) == sum(len(cart["shelves_mm"]) for cart in cart
 for number, cart in enumerate(carts, 1):
     check_sheets(number, cart)
 
-# Every flagged part of this cart has to swap places with a light one.
+
+def check_swaps(full):
+    """Every flagged part of the cart has to swap places with a light one, unless it's fixed."""
+    flagged = [part for part in full["parts"] if must_flag(full, part)]
+    stuck = [part for part in flagged if part.get("fixed")]
+    given = {"band": plan["band"], "carts": [full]}
+    command = [os.environ["PROGRAM"], "--rearrange", "new.json", "-", "sheets"]
+    run = subprocess.run(command, input=json.dumps(given), capture_output=True, text=True)
+    assert (run.returncode, run.stderr) == (1 if stuck else 0, ""), run.stderr
+
+    with open("new.json") as file:
+        (cart,) = json.load(file)["carts"]
+    pairs = list(zip(full["parts"], cart["parts"], strict=True))
+    assert all(old | {"shelf": new["shelf"]} == new for old, new in pairs)
+    assert Counter(old["shelf"] for old, _ in pairs) == Counter(new["shelf"] for _, new in pairs)
+
+    moves = [(old, new) for old, new in sorted(pairs, key=lambda pair: pair[0]["pick"]) if old != new]
+    assert len(moves) == 2 * (len(flagged) - len(stuck))
+    assert not any(old.get("fixed") for old, _ in moves)
+    assert re.findall(r"FLAGGED pick \d+: (\S+), \S+ g\. (.*)", run.stdout) == [
+        (part["name"], "Fixed to this shelf.")
+        for part in sorted(stuck, key=lambda part: (part["shelf"], part["pick"]))
+    ]
+    assert re.findall(r"MOVED pick \d+: (\S+),.* from shelf (\d) to shelf (\d)", run.stdout) == [
+        (old["name"], str(old["shelf"]), str(new["shelf"])) for old, new in moves
+    ]
+    check_sheets(1, cart, {old["name"]: old["shelf"] for old, _ in moves})
+
+
 full = make_cart("Full", 1500) | {"shelves_mm": [300, 900, 1400, 1900]}
 full["max_parts"] = [sum(part["shelf"] == shelf for part in full["parts"]) for shelf in (1, 2, 3, 4)]
-given = {"band": plan["band"], "carts": [full]}
-command = [os.environ["PROGRAM"], "--rearrange", "new.json", "-", "sheets"]
-run = subprocess.run(command, input=json.dumps(given), capture_output=True, text=True)
-assert (run.returncode, run.stderr) == (0, ""), run.stderr
-
-with open("new.json") as file:
-    (cart,) = json.load(file)["carts"]
-pairs = list(zip(full["parts"], cart["parts"], strict=True))
-assert all(old | {"shelf": new["shelf"]} == new for old, new in pairs)
-assert Counter(old["shelf"] for old, _ in pairs) == Counter(new["shelf"] for _, new in pairs)
-
-moves = [(old, new) for old, new in sorted(pairs, key=lambda pair: pair[0]["pick"]) if old != new]
-assert len(moves) == 2 * sum(must_flag(full, part) for part in full["parts"])
-assert re.findall(r"MOVED pick \d+: (\S+),.* from shelf (\d) to shelf (\d)", run.stdout) == [
-    (old["name"], str(old["shelf"]), str(new["shelf"])) for old, new in moves
-]
-check_sheets(1, cart, {old["name"]: old["shelf"] for old, _ in moves})
+check_swaps(full)
+check_swaps(full | {"parts": [part | {"fixed": rng.random() < 0.2} for part in full["parts"]]})
