@@ -113,6 +113,8 @@ fn draw_top_and_side(edit canvas: Canvas, front: Rect, color: Rgb) {
 
 // A box needs only one tab, since a part that has moved is neither fixed nor flagged.
 fn tab_of(tile: Tile) -> (Text, Rgb)? {
+  claim if tile.part.fixed { result is some((text, _)) and text == "FIXED" }
+
   if tile.part.fixed { return ("FIXED", ink) }
 
   // The word is there for a gray print, and for people who can't tell red apart.

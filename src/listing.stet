@@ -4,6 +4,7 @@ import printf
 import ./capacity { count_on, count_over_a_limit, fits, gram_limit, grams_on, part_limit }
 import ./plan { Band, Cart, Entry, Part, Plan }
 import ./reach { count_flagged, must_be_flagged }
+import ./rearrange { differs_only_in_shelves, keeps_fixed_parts }
 
 // `given` is the plan as it was read, and `loading` is the same plan after any rearranging.
 pub spec fn of_plan(given: Plan, loading: Plan) -> [u8] {
@@ -49,6 +50,11 @@ pub spec fn move_lines(entries: [Entry], given: Cart) -> [u8] {
 // the rearranging run did, less those.
 pub proof fn nothing_moves_by_itself(cart: Cart) {
   claim move_lines(moved(cart, cart), cart).is_empty()
+}
+
+pub proof fn no_fixed_part_is_listed_as_moved(given: Cart, cart: Cart) {
+  require differs_only_in_shelves(given, cart), keeps_fixed_parts(given, cart)
+  claim every entry in moved(given, cart) { not entry.part.fixed }
 }
 
 // The lines for shelves 1 to `last`.

@@ -19,11 +19,21 @@ spec fn is_no_worse(given: Cart, cart: Cart, band: Band) -> Bool {
   }
 }
 
+pub spec fn keeps_fixed_parts(given: Cart, cart: Cart) -> Bool {
+  every index, part in given.parts {
+    if part.fixed { cart.parts.get(index) == part }
+  }
+}
+
 pub fn whole_plan(given: Plan) -> Plan {
   proved require given.is_sound()
   claim result.is_sound() and result.band == given.band and result.carts.size == given.carts.size
   claim every at, cart in result.carts { differs_only_in_shelves(given.carts[at], cart) }
   claim every at, cart in result.carts { is_no_worse(given.carts[at], cart, given.band) }
+  claim every at, cart in result.carts { keeps_fixed_parts(given.carts[at], cart) }
+
+  // What becomes of a cart depends on no other cart.
+  claim every at, cart in result.carts { cart == one_cart(given.carts[at], given.band) }
 
   var carts = List<Cart>()
   for cart in given.carts { carts.push(one_cart(cart, given.band)) }
@@ -34,6 +44,7 @@ fn one_cart(given: Cart, band: Band) -> Cart {
   proved require given.has_a_shelf_for_every_part()
   claim differs_only_in_shelves(given, result)
   claim is_no_worse(given, result, band)
+  claim keeps_fixed_parts(given, result)
 
   var layout = Layout.of(given)
   flagged = layout.movable_heaviest_first(given, spot => {
@@ -42,6 +53,7 @@ fn one_cart(given: Cart, band: Band) -> Cart {
 
   for index in flagged {
     invariant layout.is_of(given) and layout.is_no_worse(given, band, none)
+    invariant layout.keeps_fixed_parts(given)
 
     layout.take_turn(index, given, band)
   }
@@ -105,6 +117,16 @@ spec fn Layout.is_no_worse(self, cart: Cart, band: Band, crowded: Int?) -> Bool 
   }
 }
 
+spec fn Layout.keeps_fixed_parts(self, cart: Cart) -> Bool {
+  every index, spot in @spots {
+    if cart.parts.get(index) is some(part) and part.fixed { spot.shelf == part.shelf }
+  }
+}
+
+spec fn is_movable(index: Int, cart: Cart) -> Bool {
+  cart.parts.get(index) is some(part) and not part.fixed
+}
+
 spec fn is_safe(grams: Int, shelf: Int, cart: Cart, band: Band) -> Bool {
   cart.shelves_mm.get(shelf - 1) is some(height) and not must_flag(grams, height, band)
 }
@@ -145,7 +167,8 @@ fn Layout.move(edit self, index: Int, to: Int) {
 
 fn Layout.take_turn(edit self, heavy: Int, cart: Cart, band: Band) {
   proved require @is_of(cart) and @is_no_worse(cart, band, none)
-  claim @is_of(cart) and @is_no_worse(cart, band, none)
+  proved require @keeps_fixed_parts(cart) and is_movable(heavy, cart)
+  claim @is_of(cart) and @is_no_worse(cart, band, none) and @keeps_fixed_parts(cart)
 
   targets = nearest_first(cart, @spots[heavy].shelf, band, in_band: true)
   if @first_with_room(targets, heavy) is some(shelf) { return @move(heavy, shelf) }
@@ -165,8 +188,8 @@ fn Layout.take_turn(edit self, heavy: Int, cart: Cart, band: Band) {
 // Moves light parts out of the band until the shelf is within its limits, or none can go.
 // One pass will do: the other shelves only fill up, so a part that can't give way now never can.
 fn Layout.relieve(edit self, shelf: Int, cart: Cart, band: Band) {
-  proved require @is_of(cart) and @is_no_worse(cart, band, shelf)
-  claim @is_of(cart) and @is_no_worse(cart, band, shelf)
+  proved require @is_of(cart) and @is_no_worse(cart, band, shelf) and @keeps_fixed_parts(cart)
+  claim @is_of(cart) and @is_no_worse(cart, band, shelf) and @keeps_fixed_parts(cart)
 
   outside = nearest_first(cart, shelf, band, in_band: false)
   light = @movable_heaviest_first(cart, spot => {
@@ -175,6 +198,8 @@ fn Layout.relieve(edit self, shelf: Int, cart: Cart, band: Band) {
 
   for at, heaviest in light {
     invariant @is_of(cart) and @is_no_worse(cart, band, shelf)
+    invariant @keeps_fixed_parts(cart)
+    invariant every index in light { is_movable(index, cart) }
     invariant every index in light { cart.parts.get(index) is some(part) and part.grams <= 5000 }
 
     if not @loads[shelf - 1].is_over() { return }
@@ -183,6 +208,7 @@ fn Layout.relieve(edit self, shelf: Int, cart: Cart, band: Band) {
     giver = @lightest_that_is_enough(shelf, light[at..]) else heaviest
     to = @first_with_room(outside, giver) else panic("a lighter part fits where a heavier one does")
     prove is_safe(@spots[giver].grams, to, cart, band)
+    prove is_movable(giver, cart)
     @move(giver, to)
   }
 }

@@ -34,6 +34,7 @@ pub fn advice(part: Part, cart: Cart, band: Band, loads: [Load]) -> Text {
   proved require loads.size == cart.shelves_mm.size
   proved require every at, load in loads { load.is_of(cart, at + 1) }
   claim result == listing.advice(part, cart, band)
+  claim if part.fixed { not result.starts_with("Move") }
 
   if part.fixed { return "Fixed to this shelf." }
   if not cart.shelves_mm.any(height => reach.zone(band, height) is :safe) {
