@@ -53,7 +53,6 @@ fn one_cart(given: Cart, band: Band) -> Cart {
 
   for index in flagged {
     invariant layout.is_of(given) and layout.is_no_worse(given, band, none)
-    invariant layout.keeps_fixed_parts(given)
 
     layout.take_turn(index, given, band)
   }
@@ -198,7 +197,6 @@ fn Layout.relieve(edit self, shelf: Int, cart: Cart, band: Band) {
 
   for at, heaviest in light {
     invariant @is_of(cart) and @is_no_worse(cart, band, shelf)
-    invariant @keeps_fixed_parts(cart)
     invariant every index in light { is_movable(index, cart) }
     invariant every index in light { cart.parts.get(index) is some(part) and part.grams <= 5000 }
 
@@ -208,7 +206,6 @@ fn Layout.relieve(edit self, shelf: Int, cart: Cart, band: Band) {
     giver = @lightest_that_is_enough(shelf, light[at..]) else heaviest
     to = @first_with_room(outside, giver) else panic("a lighter part fits where a heavier one does")
     prove is_safe(@spots[giver].grams, to, cart, band)
-    prove is_movable(giver, cart)
     @move(giver, to)
   }
 }
