@@ -31,10 +31,14 @@ A cart may also have `max_grams`, `max_parts` or both, with a limit for each she
     OVERLOADED: 21,000 g, limit 20,000 g.
     OVERFULL: 3 parts, limit 2.
 
+A part that rides in a holder bolted to its shelf may have `"fixed": true`. With `false`, or without the field, it's an ordinary part, and any other value refuses the plan. A fixed part counts toward its shelf's limits, and its box has a black FIXED tag. Rearranging leaves it where it is, and nobody is asked to move it. If it's over 5 kg and outside the band, the picker still has to lift it, so **it's still flagged:**
+
+    FLAGGED pick 1: Battery, 9,000 g. Fixed to this shelf.
+
 ## Rearranging
     tmp/main --rearrange tmp/new.json examples/line-3.json tmp/sheets
 
-That moves each cart's flagged parts, heaviest first, to the nearest shelf in the band that has room. If none has, parts of 5000 g or less give way to shelves outside the band. If that isn't enough, the part stays flagged. NOTES.md has the exact rules.
+That moves each cart's flagged parts, heaviest first, to the nearest shelf in the band that has room. If none has, parts of 5000 g or less give way to shelves outside the band. If that isn't enough, the part stays flagged. Fixed parts never move. NOTES.md has the exact rules.
 
 The list, the sheets and the exit code are those of the rearranged plan. A moved part's box is tagged with its old shelf, as in FROM 1, and the part is listed:
 
@@ -50,7 +54,9 @@ The proofs start from the plan as it's decoded from JSON, and are about runs tha
 **Proved of rearranging:**
 - It only happens if it's asked for, and it changes nothing but which of its cart's shelves a part is on.
 - A part that has moved isn't flagged, and its new shelf ends within its limits. So no part becomes flagged.
-- Which parts move, and where to, is only tested: by examples, and against a slow model on 20,000 random carts.
+- A fixed part stays on its shelf.
+- Each cart is rearranged from just its own contents and the band, so fixing a part changes no move on another cart.
+- Which other parts move, and where to, is only tested: by examples, and against a slow model on 40,000 random carts, half of them with parts fixed at random.
 
 In what follows, the plan is the rearranged one if there is one.
 
@@ -60,9 +66,9 @@ In what follows, the plan is the rearranged one if there is one.
 - Within a cart, a later pick never gets a place on the color ramp before an earlier pick's. The first pick starts the ramp, and the last ends it, unless they're the same.
 
 **Proved of a run that saves its sheets and prints its list:**
-- The list is, byte for byte, what src/listing.stet works out from the plan. Every part over 5000 g outside the band has a FLAGGED line under its own shelf, and no other part does. The advice names just the shelves within the band where the part fits, and the total is the number of those parts.
+- The list is, byte for byte, what src/listing.stet works out from the plan. Every part over 5000 g outside the band has a FLAGGED line under its own shelf, and no other part does. A fixed part's line says "Fixed to this shelf." and gives no advice. Any other's names just the shelves within the band where the part fits. The total is the number of flagged parts.
 - A shelf has an OVERLOADED or OVERFULL line if, and only if, it's over that limit, and the last line counts those shelves.
-- Every part whose shelf has changed has one MOVED line, and no other part does. Nothing else in the list depends on where the parts were before.
+- Every part whose shelf has changed has one MOVED line, and no other part does, so no fixed part has one. Nothing else in the list depends on where the parts were before.
 - The exit code is 1 if the plan has a flagged part or a shelf over a limit, and 0 if it has neither.
 - Every shelf's picture is saved under that shelf's file name, and is drawn from that shelf's contents. There's at least one, and no other sheet is saved.
 - Every old sheet that was in the folder's listing has been removed.
@@ -70,7 +76,7 @@ In what follows, the plan is the rearranged one if there is one.
 
 **Proved of any run:** no list is printed until every sheet is saved, and a plan that can't be read, saved or listed exits with 2 or 3. Only files with a sheet's name are removed, and that comes before any is saved. If the plan's own file is known, nothing is removed until every old sheet has been found to be some other file. The same goes for the new plan's file, which is looked at before anything is changed.
 
-**The proofs stop at the drawing, which is only tested.** The tests read the saved pixels back: the boxes' colors and red outlines, the ramp's colors at every step, the zones' tints on the shelf and in the side view, the shading of the shelf and the boxes, and the words on the boxes, tags, heading, badge, legend, side view and foot. test/large.py reads the box of each of 3,300 parts from the built program's sheets. Every Unicode character is tried in the lettering, and numbers of many forms are read back from long names, to see that none is cut. That nothing is drawn off the edge of a sheet is checked as it's drawn.
+**The proofs stop at the drawing, which is only tested.** The tests read the saved pixels back: the boxes' colors and red outlines, the ramp's colors at every step, the zones' tints on the shelf and in the side view, the shading of the shelf and the boxes, and the words on the boxes, tags, heading, badge, legend, side view and foot. test/large.py reads the box of each of 4,800 parts from the built program's sheets. Every Unicode character is tried in the lettering, and numbers of many forms are read back from long names, to see that none is cut. That nothing is drawn off the edge of a sheet is checked as it's drawn.
 
 These are only tested too:
 - reading the plan's file and its JSON, and refusing its other mistakes
@@ -78,6 +84,7 @@ These are only tested too:
 - reading the command line, and joining the folder's path to a sheet's name
 - that a sound plan gets through to the end, and which failure exits with 2 and which with 3
 - that a box's tag names its own part's old shelf
+- that a fixed part's box is drawn with FIXED and not MOVE, and that the badge and the foot don't ask to move it
 - that the new plan keeps the layout of the old one's file
 - telling whether the new plan would have a sheet's name in the folder
 - that an old sheet that's a link is removed, and not what it leads to
