@@ -26,7 +26,7 @@ A plan is a JSON file, or `-` for standard input:
 
 Those fields are all required, and numbers are whole. A plan needs at least one cart, and each cart at least one shelf. Heights are millimeters above the floor. `shelf` counts from 1 along `shelves_mm`, and a cart's parts are picked in rising order of `pick`.
 
-A cart may also have `max_grams`, `max_parts` or both, with a limit for each shelf, as in `"max_grams": [20000, 15000]`. A flagged part is then only sent to shelves where it fits. A shelf that's over a limit says so on its sheet, and in the list:
+A cart may also have `max_grams`, `max_parts` or both, with a limit for each shelf, as in `"max_grams": [20000, 15000]`. A flagged part is then only sent to shelves where it fits. Each is judged alone, so **two may be sent to a shelf that has room for only one.** A shelf that's over a limit says so on its sheet, and in the list:
 
     OVERLOADED: 21,000 g, limit 20,000 g.
     OVERFULL: 3 parts, limit 2.
@@ -56,7 +56,7 @@ The proofs start from the plan as it's decoded from JSON, and are about runs tha
 - A part that has moved isn't flagged, and its new shelf ends within its limits. So no part becomes flagged.
 - A fixed part stays on its shelf.
 - Each cart is rearranged from just its own contents and the band, so fixing a part changes no move on another cart.
-- Which other parts move, and where to, is only tested: by examples, and against a slow model on 40,000 random carts, half of them with parts fixed at random.
+- That a flagged part does move when there's room is only tested, and so is which parts give way and where each goes. That's by examples, and against a slow model on 40,000 random carts, half of them with parts fixed at random.
 
 In what follows, the plan is the rearranged one if there is one.
 
@@ -66,7 +66,7 @@ In what follows, the plan is the rearranged one if there is one.
 - Within a cart, a later pick never gets a place on the color ramp before an earlier pick's. The first pick starts the ramp, and the last ends it, unless they're the same.
 
 **Proved of a run that saves its sheets and prints its list:**
-- The list is, byte for byte, what src/listing.stet works out from the plan. Every part over 5000 g outside the band has a FLAGGED line under its own shelf, and no other part does. A fixed part's line says "Fixed to this shelf." and gives no advice. Any other's names just the shelves within the band where the part fits. The total is the number of flagged parts.
+- The list is, byte for byte, what src/listing.stet works out from the plan. Every part over 5000 g outside the band has a FLAGGED line under its own shelf, and no other part does. A fixed part's line says "Fixed to this shelf." and gives no advice. Any other part's line names just the shelves within the band that have room for that one part. The total is the number of flagged parts.
 - A shelf has an OVERLOADED or OVERFULL line if, and only if, it's over that limit, and the last line counts those shelves.
 - Every part whose shelf has changed has one MOVED line, and no other part does, so no fixed part has one. Nothing else in the list depends on where the parts were before.
 - The exit code is 1 if the plan has a flagged part or a shelf over a limit, and 0 if it has neither.
@@ -74,7 +74,12 @@ In what follows, the plan is the rearranged one if there is one.
 - Every old sheet that was in the folder's listing has been removed.
 - If a new plan was asked for, it's been saved under the name that was given, before any sheet. That it reads back as the rearranged plan is checked on every run, before it's saved.
 
-**Proved of any run:** no list is printed until every sheet is saved, and a plan that can't be read, saved or listed exits with 2 or 3. Only files with a sheet's name are removed, and that comes before any is saved. If the plan's own file is known, nothing is removed until every old sheet has been found to be some other file. The same goes for the new plan's file, which is looked at before anything is changed.
+**Proved of any run:**
+- No list is printed until every sheet is saved.
+- If the plan can't be read, or the output can't be saved or printed, the exit code is 2 or 3.
+- Only files with a sheet's name are removed, and that comes before any sheet is saved.
+- If the plan's own file is known, no old sheet is removed until it's been found that none of them is that file.
+- If the plan's own file is known, nothing is changed until it's been found that the new plan's name doesn't lead to it. The name is checked again once the folder has been made and cleared, in case it now leads somewhere else, but that isn't proved.
 
 **The proofs stop at the drawing, which is only tested.** The tests read the saved pixels back: the boxes' colors and red outlines, the ramp's colors at every step, the zones' tints on the shelf and in the side view, the shading of the shelf and the boxes, and the words on the boxes, tags, heading, badge, legend, side view and foot. test/large.py reads the box of each of 4,800 parts from the built program's sheets. Every Unicode character is tried in the lettering, and numbers of many forms are read back from long names, to see that none is cut. That nothing is drawn off the edge of a sheet is checked as it's drawn.
 
