@@ -1,7 +1,7 @@
 # Notes
 
 ## Open questions
-- **Is a fixed part that's over 5000 g and outside the band meant to stay flagged?** The ticket on fixed parts says that nobody is asked to move one, and SPEC.md that such a part is always flagged. The picker still has to lift it, so both are kept: it's flagged, with no advice to move it. A plan that has one exits with 1 until the planner changes it.
+None.
 
 ## Rules that must always hold
 1. A part over 5000 g on a shelf outside the waist-to-shoulder band is always flagged: outlined in red, and listed.
