@@ -127,6 +127,16 @@ test "a flagged part is only sent to the shelves where it fits" with scenarios {
   })
 }
 
+const two_hubs: Str = embed "../test/plans/two-hubs.json"
+const two_hubs_list: Str = embed "../test/plans/two-hubs.txt"
+
+test "two parts aren't sent to a shelf that has room for only one" with scenarios {
+  with_tool(() => {
+    expect run_command("- out", input: two_hubs)
+      == CommandResult { exit_code: 1, stdout: two_hubs_list }
+  })
+}
+
 const fixed_over_limits: Str = embed "../test/plans/fixed-over-limits.json"
 const fixed_over_limits_list: Str = embed "../test/plans/fixed-over-limits.txt"
 
