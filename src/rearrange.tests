@@ -1,5 +1,7 @@
 import random
 import ./plan { Part }
+import ./report
+import ./sheets
 
 const band = Band { waist_mm: 900, shoulder_mm: 1400 }
 
@@ -213,4 +215,37 @@ test "so are many carts with fixed parts, and none of those parts moves" {
   }
 
   expect with_other_moves > 1000
+}
+
+// What the cart's printed list says to do with each part, by the part's index.
+fn printed_advice(cart: Cart) -> List<Text?> {
+  var advice: List<Text?> = List.filled(cart.parts.size, none)
+  for line in report.for_cart(1, cart, cart, band, sheets.for_cart(cart, band)).lines() {
+    flagged = line.strip_prefix("    FLAGGED pick ") else continue
+    pick = flagged.cut(':').0.to_int() else panic("a pick is a number")
+    advice[-pick] = "{flagged.cut_text(" g. ").1 else panic("advice follows the weight")}"
+  }
+
+  advice
+}
+
+test "making every move that the list advises takes no shelf over a limit" {
+  var rng = random.new(3), with_several_moves = 0
+  for _ in 0..5000 {
+    given = random_cart(edit rng)
+    var cart = copy given, moves = 0
+    for index, advice in printed_advice(given) {
+      choices = advice?.strip_prefix("Move to shelf ") else continue
+      shelves = choices.trim_suffix(".").words().filter_map(word => word.to_int())
+      shelf = shelves[rng.below(shelves.size)]
+      expect is_in_band(cart, shelf) and fits(cart, cart.parts[index].grams, shelf)
+      cart = moved(cart, index, shelf)
+      moves += 1
+    }
+
+    has_limits = given.max_grams is not none or given.max_parts is not none
+    if has_limits and moves > 1 { with_several_moves += 1 }
+  }
+
+  expect with_several_moves > 100
 }
