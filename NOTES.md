@@ -18,6 +18,7 @@ None.
 12. Running NEW without `--rearrange` gives the same exit code and list, less the MOVED lines.
 13. A fixed part never changes shelf, and nobody is told to move it.
 14. Marking a part as fixed changes nothing on any other cart.
+15. If every move that the list advises is made, each shelf that gains a part ends within its limits.
 
 ## Other rules
 - A shelf exactly at waist or shoulder height is within the band.
@@ -46,8 +47,9 @@ None.
 ### Limits
 - A shelf over a limit gets an OVERLOADED line, an OVERFULL line or both, in that order, before its FLAGGED lines. It counts once in the list's last line, which is left out if there's no such shelf, and it makes the exit code 1.
 - Its sheet has the same lines at the foot, and a badge that says OVER A LIMIT and never "Nothing to move". They're black, since only a flag is red.
-- Unless it's fixed, a flagged part's advice names only the band's shelves where it fits, or says that none has room. Each part is judged alone, so two may be sent to a shelf that has room for either.
-- At a sheet's foot, flagged parts with the same advice are listed together under it.
+- On a cart with either limit, a flagged part that isn't fixed is sent to just one shelf, or told that none has room. The parts take turns as in rearranging, and each is sent to the nearest shelf in the band where it fits, along with what's there and what's already been sent there. Nothing gives way.
+- On a cart with neither limit, the advice names every shelf in the band. On one with no shelf in the band, it says so, with or without limits.
+- A sheet's foot gives the list's advice. Flagged parts with the same advice are listed together under it.
 
 ### Rearranging
 - A cart's flagged parts, apart from fixed ones, get one turn each, heaviest first. Equal weights go in the plan's order. "Nearest" is by height from the shelf of the part that's moving, which may be one that gives way, with ties to the lower shelf number.

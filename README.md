@@ -26,7 +26,7 @@ A plan is a JSON file, or `-` for standard input:
 
 Those fields are all required, and numbers are whole. A plan needs at least one cart, and each cart at least one shelf. Heights are millimeters above the floor. `shelf` counts from 1 along `shelves_mm`, and a cart's parts are picked in rising order of `pick`.
 
-A cart may also have `max_grams`, `max_parts` or both, with a limit for each shelf, as in `"max_grams": [20000, 15000]`. A flagged part is then only sent to shelves where it fits. Each is judged alone, so **two may be sent to a shelf that has room for only one.** A shelf that's over a limit says so on its sheet, and in the list:
+A cart may also have `max_grams`, `max_parts` or both, with a limit for each shelf, as in `"max_grams": [20000, 15000]`. Each flagged part is then sent to just one shelf. The heaviest goes first, to the nearest shelf in the band that has room left, so you can make all of the moves. A shelf that's over a limit says so on its sheet, and in the list:
 
     OVERLOADED: 21,000 g, limit 20,000 g.
     OVERFULL: 3 parts, limit 2.

@@ -1,10 +1,10 @@
 // What the printed list has to say, byte for byte, worked out straight from the plan. It's only for
 // claims, and shares no code with the sheets or with report.stet, which it checks.
 import printf
-import ./capacity { count_on, count_over_a_limit, fits, gram_limit, grams_on, part_limit }
+import ./capacity { count_on, count_over_a_limit, gram_limit, grams_on, part_limit }
 import ./plan { Band, Cart, Entry, Part, Plan }
 import ./reach { count_flagged, must_be_flagged }
-import ./rearrange { differs_only_in_shelves, keeps_fixed_parts }
+import ./rearrange { destination, differs_only_in_shelves, keeps_fixed_parts }
 
 // `given` is the plan as it was read, and `loading` is the same plan after any rearranging.
 pub spec fn of_plan(given: Plan, loading: Plan) -> [u8] {
@@ -106,43 +106,45 @@ spec fn overfull(cart: Cart, shelf: Int) -> [u8] {
 }
 
 // A shelf's flagged parts, in pick order.
-pub spec fn flagged_on(cart: Cart, band: Band, shelf: Int) -> [Part] {
+pub spec fn flagged_on(cart: Cart, band: Band, shelf: Int) -> [Entry] {
   // Each is there as often as in the plan, and no other part is.
   claim is_permutation(
-    result,
+    result.map(entry => entry.part),
     cart.parts.filter(part => part.shelf == shelf and must_be_flagged(part, cart, band)),
   )
 
-  cart.shelf_in_pick_order(shelf).filter(part => must_be_flagged(part, cart, band))
+  cart.entries_in_pick_order(shelf).filter(entry => must_be_flagged(entry.part, cart, band))
 }
 
-pub spec fn flag_lines(parts: [Part], cart: Cart, band: Band) -> [u8] {
-  part = parts.last() else return []
-  flag_lines(parts[..parts.size - 1], cart, band)
+pub spec fn flag_lines(entries: [Entry], cart: Cart, band: Band) -> [u8] {
+  Entry { index, part } = entries.last() else return []
+  flag_lines(entries[..entries.size - 1], cart, band)
     + "    FLAGGED pick {part.pick}: {printf.replace_control_chars(part.name)}, ".bytes
     + decimal_with_commas(part.grams)
     + " g. ".bytes
-    + advice(part, cart, band)
+    + advice(part, destination(index, cart, band), cart, band)
     + "\n".bytes
 }
 
-pub spec fn advice(part: Part, cart: Cart, band: Band) -> [u8] {
+pub spec fn advice(part: Part, sent_to: Int?, cart: Cart, band: Band) -> [u8] {
   if part.fixed { return "Fixed to this shelf.".bytes }
   if not cart.shelves_mm.any(height => band.waist_mm <= height <= band.shoulder_mm) {
     return "No shelf of this cart is within the band.".bytes
   }
 
-  shelves = shelves_with_room(part, cart, band, cart.shelves_mm.size)
-  if shelves.is_empty() { return "No shelf within the band has room.".bytes }
-  "Move to shelf ".bytes + shelves + ".".bytes
+  if cart.max_grams is none and cart.max_parts is none {
+    return "Move to shelf ".bytes + shelves_in_band(cart, band, cart.shelves_mm.size) + ".".bytes
+  }
+
+  shelf = sent_to else return "No shelf within the band has room.".bytes
+  "Move to shelf ".bytes + signed_decimal(shelf) + ".".bytes
 }
 
-// Those of shelves 1 to `last` that are within the band, and where the part fits.
-pub spec fn shelves_with_room(part: Part, cart: Cart, band: Band, last: Int) -> [u8] {
+// Those of shelves 1 to `last` that are within the band.
+pub spec fn shelves_in_band(cart: Cart, band: Band, last: Int) -> [u8] {
   if not 1 <= last <= cart.shelves_mm.size { return [] }
-  earlier = shelves_with_room(part, cart, band, last - 1)
+  earlier = shelves_in_band(cart, band, last - 1)
   if not band.waist_mm <= cart.shelves_mm[last - 1] <= band.shoulder_mm { return earlier }
-  if not fits(part, cart, last) { return earlier }
   if earlier.is_empty() {
     signed_decimal(last)
   } else {

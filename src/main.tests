@@ -97,7 +97,7 @@ test "a shelf over a limit is listed, and the exit code is 1 with nothing flagge
   })
 }
 
-test "a flagged part is only sent to the shelves where it fits" with scenarios {
+test "a flagged part is only sent to a shelf where it fits" with scenarios {
   input = """
     \{"band": \{"waist_mm": 900, "shoulder_mm": 1400}, "carts": [
       \{"name": "A", "shelves_mm": [300, 1000, 1300],
@@ -113,7 +113,7 @@ test "a flagged part is only sent to the shelves where it fits" with scenarios {
       Shelf 1 (300 mm, below the waist): 3 parts, cart-1-shelf-1.ppm
         OVERLOADED: 21,001 g, limit 20,000 g.
         OVERFULL: 3 parts, limit 2.
-        FLAGGED pick 1: Hub, 6,000 g. Move to shelf 2 or 3.
+        FLAGGED pick 1: Hub, 6,000 g. Move to shelf 3.
         FLAGGED pick 2: Disc, 7,000 g. Move to shelf 2.
         FLAGGED pick 3: Strut, 8,001 g. No shelf within the band has room.
       Shelf 2 (1000 mm, waist to shoulder): 1 part, cart-1-shelf-2.ppm
@@ -134,6 +134,20 @@ test "two parts aren't sent to a shelf that has room for only one" with scenario
   with_tool(() => {
     expect run_command("- out", input: two_hubs)
       == CommandResult { exit_code: 1, stdout: two_hubs_list }
+  })
+}
+
+const shared_room: Str = embed "../test/plans/shared-room.json"
+const shared_room_list: Str = embed "../test/plans/shared-room.txt"
+const equal_discs: Str = embed "../test/plans/equal-discs.json"
+const equal_discs_list: Str = embed "../test/plans/equal-discs.txt"
+
+test "room goes to the heaviest part that isn't fixed, and then in the plan's order"
+    with scenarios {
+  run_as_written()
+  (input, stdout) = each((shared_room, shared_room_list), (equal_discs, equal_discs_list))
+  with_tool(() => {
+    expect run_command("- out", input: input) == CommandResult { exit_code: 1, stdout }
   })
 }
 

@@ -1,7 +1,6 @@
 // Lays out and draws a whole sheet.
 import shading { Rgb, white }
 import ./canvas { Canvas, Rect }
-import ./capacity
 import ./deck
 import ./lettering { write }
 import ./palette { faint_ink, flag_red, ink, paper }
@@ -104,12 +103,11 @@ fn draw_legend(edit canvas: Canvas, cart: Cart, area: Rect) {
 // The sheet lists its own flagged parts, so that it can be used without the printed list. Those
 // with the same advice go together under it.
 fn flag_lines(cart: Cart, band: Band, sheet: Sheet) -> List<Text> {
-  loads = capacity.loads_of(cart)
-  groups = sheet.flagged_parts().group_by(part => report.advice(part, cart, band, loads))
+  groups = sheet.flagged_tiles().group_by(tile => report.advice(tile, cart, band))
   var lines = List<Text>()
-  for advice, parts in groups {
+  for advice, tiles in groups {
     lines.push("Too heavy for this height. {advice}")
-    for part in parts { lines.push("- {report.describe_part(part)}") }
+    for tile in tiles { lines.push("- {report.describe_part(tile.part)}") }
   }
 
   lines

@@ -358,23 +358,25 @@ test "a shelf that's over a limit and has a flagged part says both" {
   ]
 }
 
-test "the foot puts each flagged part under the shelves that have room for it" {
-  cart = Cart {
+test "the foot puts each flagged part under the shelf that it's sent to, even apart from its twin" {
+  var cart = Cart {
     ..cart_with(300, [7000, 6000, 7001, 6001]),
     shelves_mm: [300, 1000, 1300],
-    max_grams: [99_000, 7000, 6000],
+    max_grams: [99_000, 13_001, 6000],
   }
 
+  cart.parts.push(cart.parts[1])
   sheet = sheets.for_cart(cart, band)[0]
   image = image_of(cart, sheet)
   expect image.lines_in(foot_of(image, sheet)) == [
-    "Too heavy for this height. Move to shelf 2.",
+    "Too heavy for this height. No shelf within the band has room.",
     "- pick 1: Part, 7,000 g",
     "- pick 4: Part, 6,001 g",
-    "Too heavy for this height. Move to shelf 2 or 3.",
+    "Too heavy for this height. Move to shelf 2.",
     "- pick 2: Part, 6,000 g",
-    "Too heavy for this height. No shelf within the band has room.",
     "- pick 3: Part, 7,001 g",
+    "Too heavy for this height. Move to shelf 3.",
+    "- pick 2: Part, 6,000 g",
   ]
 }
 

@@ -47,23 +47,39 @@ fn one_cart(given: Cart, band: Band) -> Cart {
   claim keeps_fixed_parts(given, result)
 
   var layout = Layout.of(given)
-  flagged = layout.movable_heaviest_first(given, spot => {
-    reach.is_unsafe(spot.grams, reach.zone(band, given.shelves_mm[spot.shelf - 1]))
-  })
-
-  for index in flagged {
+  for index in layout.turns(given, band) {
     invariant layout.is_of(given) and layout.is_no_worse(given, band, none)
 
     layout.take_turn(index, given, band)
   }
 
-  var cart = given
-  for index, spot in layout.spots { cart.parts[index].shelf = spot.shelf }
-  prove every at, load in layout.loads { load.is_of(cart, at + 1) } by {
-    totals_agree(layout.spots, cart.parts, at + 1)
+  layout.applied_to(given)
+}
+
+// Returns the cart as it would be if each flagged part went where it's sent. They take the same
+// turns as in rearranging, but nothing gives way.
+pub fn as_advised(given: Cart, band: Band) -> Cart {
+  proved require given.has_a_shelf_for_every_part()
+  claim differs_only_in_shelves(given, result)
+  claim is_no_worse(given, result, band)
+  claim keeps_fixed_parts(given, result)
+
+  var layout = Layout.of(given)
+  for index in layout.turns(given, band) {
+    invariant layout.is_of(given) and layout.is_no_worse(given, band, none)
+
+    targets = nearest_first(given, given.parts[index].shelf, band, in_band: true)
+    if layout.first_with_room(targets, index) is some(shelf) { layout.move(index, shelf) }
   }
 
-  cart
+  layout.applied_to(given)
+}
+
+// The shelf that the part at `index` is sent to, if it's sent anywhere.
+pub spec fn destination(index: Int, cart: Cart, band: Band) -> Int? {
+  if not cart.has_a_shelf_for_every_part() { return none }
+  to = (try as_advised(cart, band).parts.get(index)).shelf
+  if cart.parts.get(index)?.shelf != to { to } else { none }
 }
 
 proof fn totals_agree(spots: [Spot], parts: [Part], shelf: Int) {
@@ -137,6 +153,28 @@ fn Layout.of(cart: Cart) -> Layout {
 
   spots = cart.parts.map(part => Spot { grams: part.grams, shelf: part.shelf })
   Layout { spots, loads: capacity.loads_of(cart) }
+}
+
+fn Layout.applied_to(self, given: Cart) -> Cart {
+  proved require @is_of(given)
+  claim differs_only_in_shelves(given, result)
+  claim every index, spot in @spots { result.parts[index].shelf == spot.shelf }
+  claim every at, load in @loads { load.is_of(result, at + 1) }
+
+  var cart = given
+  for index, spot in @spots { cart.parts[index].shelf = spot.shelf }
+  prove every at, load in @loads { load.is_of(cart, at + 1) } by {
+    totals_agree(@spots, cart.parts, at + 1)
+  }
+
+  cart
+}
+
+// Returns the indexes of the flagged parts that may move, in the order of their turns.
+fn Layout.turns(self, cart: Cart, band: Band) -> List<Int> {
+  @movable_heaviest_first(cart, spot => {
+    reach.is_unsafe(spot.grams, reach.zone(band, cart.shelves_mm[spot.shelf - 1]))
+  })
 }
 
 // Returns the indexes of the chosen parts that aren't fixed. Equal weights keep the plan's order.

@@ -249,3 +249,40 @@ test "making every move that the list advises takes no shelf over a limit" {
 
   expect with_several_moves > 100
 }
+
+// The slow model of the advice, for a cart that has limits and a shelf in the band.
+fn model_advice(given: Cart) -> List<Text?> {
+  var cart = copy given, advice: List<Text?> = List.filled(given.parts.size, none)
+  for index in indexes_of(given).sorted_by(index => (-given.parts[index].grams, index)) {
+    part = given.parts[index]
+    if part.grams <= 5000 or is_in_band(given, part.shelf) { continue }
+    if part.fixed {
+      advice[index] = "Fixed to this shelf."
+      continue
+    }
+
+    advice[index] = "No shelf within the band has room."
+    shelf = by_distance(cart, part.shelf)
+        .first_where(shelf => { is_in_band(cart, shelf) and fits(cart, part.grams, shelf) })
+      else continue
+
+    advice[index] = "Move to shelf {shelf}."
+    cart = moved(cart, index, shelf)
+  }
+
+  advice
+}
+
+test "many carts with limits get just the advice that the model gives" {
+  var rng = random.new(4), compared = 0
+  for _ in 0..10_000 {
+    loose = random_cart(edit rng)
+    given = with_fixed(loose, indexes_of(loose).filter(_ => rng.below(6) == 0))
+    if given.max_grams is none and given.max_parts is none { continue }
+    if not given.shelves_mm.any(height => 900 <= height <= 1400) { continue }
+    expect (given, printed_advice(given)) == (given, model_advice(given))
+    compared += 1
+  }
+
+  expect compared > 5000
+}

@@ -29,29 +29,29 @@ pub fn describe_excess(load: Load) -> List<Text> {
   sentences
 }
 
-// Says where on this cart a heavy part can go, or why it can't.
-pub fn advice(part: Part, cart: Cart, band: Band, loads: [Load]) -> Text {
-  proved require loads.size == cart.shelves_mm.size
-  proved require every at, load in loads { load.is_of(cart, at + 1) }
-  claim result == listing.advice(part, cart, band)
-  claim if part.fixed { not result.starts_with("Move") }
+// Says where on this cart a flagged part should go, or why it can't.
+pub fn advice(tile: Tile, cart: Cart, band: Band) -> Text {
+  claim result == listing.advice(tile.part, tile.sent_to, cart, band)
+  claim if tile.part.fixed { not result.starts_with("Move") }
 
-  if part.fixed { return "Fixed to this shelf." }
+  if tile.part.fixed { return "Fixed to this shelf." }
   if not cart.shelves_mm.any(height => reach.zone(band, height) is :safe) {
     return "No shelf of this cart is within the band."
   }
 
-  var shelves = List<Text>()
-  for at, height in cart.shelves_mm {
-    invariant shelves.join(" or ") == listing.shelves_with_room(part, cart, band, at)
-    invariant shelves.is_empty() == listing.shelves_with_room(part, cart, band, at).is_empty()
-
-    if reach.zone(band, height) is :safe and loads[at].has_room_for(part.grams) {
-      shelves.push("{at + 1}")
-    }
+  if cart.max_grams is not none or cart.max_parts is not none {
+    shelf = tile.sent_to else return "No shelf within the band has room."
+    return "Move to shelf {shelf}."
   }
 
-  if shelves.is_empty() { return "No shelf within the band has room." }
+  var shelves = List<Text>()
+  for at, height in cart.shelves_mm {
+    invariant shelves.join(" or ") == listing.shelves_in_band(cart, band, at)
+    invariant shelves.is_empty() == listing.shelves_in_band(cart, band, at).is_empty()
+
+    if reach.zone(band, height) is :safe { shelves.push("{at + 1}") }
+  }
+
   "Move to shelf {shelves.join(" or ")}."
 }
 
@@ -67,7 +67,6 @@ pub fn for_cart(
   proved require every at, sheet in cart_sheets { sheet.shows(cart, band, at + 1) }
   claim result == listing.of_cart(cart_number, given, cart, band)
 
-  loads = cart_sheets.map(sheet => sheet.load)
   var text = "Cart {printf.replace_control_chars(cart.name)}\n" + moves(given, cart)
   spec heading = text
   for at, sheet in cart_sheets {
@@ -90,15 +89,12 @@ pub fn for_cart(
         + listing.of_shelves(cart_number, cart, band, at)
         + listing.shelf_line(cart_number, cart, band, at + 1)
         + listing.limit_lines(cart, at + 1)
-    parts = sheet.flagged_parts()
-    prove parts == listing.flagged_on(cart, band, at + 1) by {
-      flags_pick_out_parts(sheet.tiles, cart, band)
-    }
+    tiles = sheet.flagged_tiles()
+    spec entries = listing.flagged_on(cart, band, at + 1)
+    for done, tile in tiles {
+      invariant text == above.bytes + listing.flag_lines(entries[..done], cart, band)
 
-    for done, part in parts {
-      invariant text == above.bytes + listing.flag_lines(parts[..done], cart, band)
-
-      text.add("    FLAGGED {describe_part(part)}. {advice(part, cart, band, loads)}\n")
+      text.add("    FLAGGED {describe_part(tile.part)}. {advice(tile, cart, band)}\n")
     }
   }
 
@@ -158,13 +154,16 @@ pub fn summary(flagged: Int, shelves_over: Int) -> Text {
 
 test "the advice names every shelf within the band, or says that there's none" {
   band = Band { waist_mm: 900, shoulder_mm: 1400 }
-  cart = Cart { name: "A", shelves_mm: [1400, 300, 900], parts: [] }
   hub = Part { name: "Hub", grams: 6000, shelf: 2, pick: 1 }
-  expect advice(hub, cart, band, capacity.loads_of(cart)) == "Move to shelf 1 or 3."
+  cart = Cart { name: "A", shelves_mm: [1400, 300, 900], parts: [hub] }
+  expect advice(sheets.for_cart(cart, band)[1].tiles[0], cart, band) == "Move to shelf 1 or 3."
 
   outside = Cart { ..cart, shelves_mm: [899, 1401] }
-  expect advice(hub, outside, band, capacity.loads_of(outside))
-    == "No shelf of this cart is within the band."
+  limited = Cart { ..outside, max_parts: [9, 9] }
+  for given in [outside, limited] {
+    expect advice(sheets.for_cart(given, band)[1].tiles[0], given, band)
+      == "No shelf of this cart is within the band."
+  }
 }
 
 test "a fixed part gets no advice to move, whatever room there is in the band" {
@@ -172,7 +171,7 @@ test "a fixed part gets no advice to move, whatever room there is in the band" {
   hub = Part { name: "Hub", grams: 6000, shelf: 1, pick: 1, fixed: true }
   (height, room) = each((1000, 1), (1000, 0), (1401, 1))
   cart = Cart { name: "A", shelves_mm: [300, height], max_parts: [1, room], parts: [hub] }
-  expect advice(hub, cart, band, capacity.loads_of(cart)) == "Fixed to this shelf."
+  expect advice(sheets.for_cart(cart, band)[0].tiles[0], cart, band) == "Fixed to this shelf."
 }
 
 test "a shelf's total is exact, even if it's too large for an Int" {

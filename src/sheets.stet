@@ -3,9 +3,11 @@ import ./capacity { Load }
 import ./plan { Band, Cart, Entry, Millimeters, Part }
 import ./ramp { PickOrder, Step }
 import ./reach { Zone, must_flag, must_be_flagged }
+import ./rearrange
 
-// One part as it's drawn. `moved_from` is its old shelf, if rearranging has moved it.
-pub data Tile { part: Part, step: Step, is_flagged: Bool, moved_from: Int? }
+// One part as it's drawn. `moved_from` is its old shelf, if rearranging has moved it. `sent_to` is
+// the shelf in the band where room is kept for it, if it's flagged and there is one.
+pub data Tile { part: Part, step: Step, is_flagged: Bool, moved_from: Int?, sent_to: Int? }
 
 // `shelf` counts from 1, and `tiles` are in pick order.
 pub data Sheet { shelf: Int, height: Millimeters, zone: Zone, load: Load, tiles: List<Tile> }
@@ -13,6 +15,8 @@ pub data Sheet { shelf: Int, height: Millimeters, zone: Zone, load: Load, tiles:
 pub fn Sheet.parts(self) -> List<Part> { @tiles.map(tile => tile.part) }
 
 pub spec fn Sheet.flag_count(self) -> Int { @tiles.count(tile => tile.is_flagged) }
+
+pub fn Sheet.flagged_tiles(self) -> List<Tile> { @tiles.filter(tile => tile.is_flagged) }
 
 pub fn Sheet.flagged_parts(self) -> List<Part> {
   claim result.size == @flag_count()
@@ -24,7 +28,7 @@ pub fn Sheet.flagged_parts(self) -> List<Part> {
     any tile in @tiles { tile.is_flagged and tile.part == part }
   }
 
-  @tiles.filter(tile => tile.is_flagged).map(tile => tile.part)
+  @flagged_tiles().map(tile => tile.part)
 }
 
 // The sheet has the shelf's height, zone and load, and its parts in pick order with the right
@@ -99,8 +103,9 @@ pub fn for_cart(cart: Cart, band: Band, given: read Cart? = none) -> List<Sheet>
   }
 
   loads = capacity.loads_of(cart)
+  advised = rearrange.as_advised(cart, band)
   cart_sheets = List.filled_by(loads.size, at => {
-    for_shelf(given else cart, cart, band, order, at + 1, loads[at])
+    for_shelf(given else cart, cart, advised, band, order, at + 1, loads[at])
   })
 
   proof flags_add_up(cart, band, cart_sheets)
@@ -135,6 +140,7 @@ pub fn pick_order(cart: Cart) -> PickOrder {
 fn for_shelf(
   given: Cart,
   cart: Cart,
+  advised: Cart,
   band: Band,
   order: PickOrder,
   shelf: Int,
@@ -161,11 +167,13 @@ fn for_shelf(
   entries = entries_on(cart, shelf)
   tiles = entries.map(entry => {
     from = given.parts[entry.index].shelf
+    to = advised.parts[entry.index].shelf
     Tile {
       part: entry.part,
       step: order.step(entry.part.pick),
       is_flagged: reach.is_unsafe(entry.part.grams, zone),
       moved_from: if from != shelf { from } else { none },
+      sent_to: if to != shelf { to } else { none },
     }
   })
 
