@@ -65,8 +65,14 @@ In what follows, the plan is the rearranged one if there is one.
 - Each shelf has one sheet, with the shelf's own height, zone, totals and limits. It has just that shelf's parts, in pick order, each as often as the plan lists it. No part is left off.
 - Within a cart, a later pick never gets a place on the color ramp before an earlier pick's. The first pick starts the ramp, and the last ends it, unless they're the same.
 
+**Proved of the advice on a cart with a limit:**
+- Only a flagged part that isn't fixed is sent anywhere, and it's sent to one shelf within the band.
+- Once all of those moves are made, each shelf that has gained a part is within its limits.
+- A part is only told that there's no room if it would then fit on no shelf within the band.
+- That the heaviest goes first, and each to the nearest shelf with room, is only tested. That's by examples, and against a slow model on over 5,000 random carts.
+
 **Proved of a run that saves its sheets and prints its list:**
-- The list is, byte for byte, what src/listing.stet works out from the plan. Every part over 5000 g outside the band has a FLAGGED line under its own shelf, and no other part does. A fixed part's line says "Fixed to this shelf." and gives no advice. Any other part's line names just the shelves within the band that have room for that one part. The total is the number of flagged parts.
+- The list is, byte for byte, what src/listing.stet works out from the plan. Every part over 5000 g outside the band has a FLAGGED line under its own shelf, and no other part does. A fixed part's line says "Fixed to this shelf." and gives no advice. On a cart with neither limit, any other part's line names just the shelves within the band. On a cart with a limit, it gives the advice below. The total is the number of flagged parts.
 - A shelf has an OVERLOADED or OVERFULL line if, and only if, it's over that limit, and the last line counts those shelves.
 - Every part whose shelf has changed has one MOVED line, and no other part does, so no fixed part has one. Nothing else in the list depends on where the parts were before.
 - The exit code is 1 if the plan has a flagged part or a shelf over a limit, and 0 if it has neither.
@@ -88,6 +94,7 @@ These are only tested too:
 - the even spacing of picks along the ramp
 - reading the command line, and joining the folder's path to a sheet's name
 - that a sound plan gets through to the end, and which failure exits with 2 and which with 3
+- that a sheet's foot gives the same advice as the list
 - that a box's tag names its own part's old shelf
 - that a fixed part's box is drawn with FIXED and not MOVE, and that the badge and the foot don't ask to move it
 - that the new plan keeps the layout of the old one's file

@@ -1,5 +1,6 @@
 // What the printed list has to say, byte for byte, worked out straight from the plan. It's only for
-// claims, and shares no code with the sheets or with report.stet, which it checks.
+// claims, and shares no code with the sheets or with report.stet, which it checks. Where a part is
+// sent comes from `rearrange.as_advised`, which has claims of its own.
 import printf
 import ./capacity { count_on, count_over_a_limit, gram_limit, grams_on, part_limit }
 import ./plan { Band, Cart, Entry, Part, Plan }

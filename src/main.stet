@@ -128,6 +128,11 @@ fn save_sheets(given: Plan, loading: Plan, out: Path) -> Outcome {
       outcome.flagged += sheet.flagged_parts().size
     }
 
+    prove every place, sheet in cart_sheets {
+      sheet.load.is_over() == not is_within_limits(cart, place + 1)
+    }
+
+    prove cart_sheets.count(sheet => sheet.load.is_over()) == capacity.shelves_over_a_limit(cart)
     outcome.shelves_over += cart_sheets.count(sheet => sheet.load.is_over())
     outcome.text.add(report.for_cart(at + 1, given.carts[at], cart, loading.band, cart_sheets))
   }

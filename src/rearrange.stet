@@ -64,12 +64,36 @@ pub fn as_advised(given: Cart, band: Band) -> Cart {
   claim is_no_worse(given, result, band)
   claim keeps_fixed_parts(given, result)
 
-  var layout = Layout.of(given)
-  for index in layout.turns(given, band) {
-    invariant layout.is_of(given) and layout.is_no_worse(given, band, none)
+  // No part has moved but those that the list has a line for.
+  claim every index, part in given.parts {
+    must_be_flagged(part, given, band) or result.parts[index] == part
+  }
 
-    targets = nearest_first(given, given.parts[index].shelf, band, in_band: true)
-    if layout.first_with_room(targets, index) is some(shelf) { layout.move(index, shelf) }
+  // A part is only left flagged if it's fixed, or if the band has no room for it.
+  claim every part in result.parts {
+    if must_be_flagged(part, result, band) and not part.fixed {
+      every at, height in result.shelves_mm {
+        if band.waist_mm <= height <= band.shoulder_mm { not capacity.fits(part, result, at + 1) }
+      }
+    }
+  }
+
+  var layout = Layout.of(given)
+  turns = layout.turns(given, band)
+  for done, index in turns {
+    invariant layout.is_of(given) and layout.is_no_worse(given, band, none)
+    invariant layout.keeps_fixed_parts(given)
+    invariant every other, part in given.parts {
+      turns[..done].has(other) or layout.spots[other].shelf == part.shelf
+    }
+
+    invariant every earlier in turns[..done] {
+      layout.spots[earlier].shelf != given.parts[earlier].shelf
+        or layout.band_is_too_full(given.parts[earlier].grams, given, band)
+    }
+
+    prove not turns[..done].has(index)
+    layout.send(index, given, band)
   }
 
   layout.applied_to(given)
@@ -138,6 +162,15 @@ spec fn Layout.keeps_fixed_parts(self, cart: Cart) -> Bool {
   }
 }
 
+spec fn Layout.band_is_too_full(self, grams: Grams, cart: Cart, band: Band) -> Bool {
+  every at, load in @loads {
+    if cart.shelves_mm.get(at) is some(height) and band.waist_mm <= height <= band.shoulder_mm {
+      (load.max_grams is some(limit) and load.grams + grams > limit)
+        or (load.max_parts is some(limit) and load.parts + 1 > limit)
+    }
+  }
+}
+
 spec fn is_movable(index: Int, cart: Cart) -> Bool {
   cart.parts.get(index) is some(part) and not part.fixed
 }
@@ -172,6 +205,17 @@ fn Layout.applied_to(self, given: Cart) -> Cart {
 
 // Returns the indexes of the flagged parts that may move, in the order of their turns.
 fn Layout.turns(self, cart: Cart, band: Band) -> List<Int> {
+  proved require @is_of(cart)
+  proved require every index, spot in @spots { spot.shelf == cart.parts[index].shelf }
+  claim every index in result { result.count(other => other == index) == 1 }
+  claim every index in result {
+    is_movable(index, cart) and must_be_flagged(cart.parts[index], cart, band)
+  }
+
+  claim every index, part in cart.parts {
+    if must_be_flagged(part, cart, band) and not part.fixed { result.has(index) }
+  }
+
   @movable_heaviest_first(cart, spot => {
     reach.is_unsafe(spot.grams, reach.zone(band, cart.shelves_mm[spot.shelf - 1]))
   })
@@ -181,6 +225,10 @@ fn Layout.turns(self, cart: Cart, band: Band) -> List<Int> {
 fn Layout.movable_heaviest_first(self, cart: Cart, is_chosen: fn(Spot) -> Bool) -> List<Int> {
   var indexes = List<Int>()
   for index, spot in @spots {
+    invariant every earlier in indexes {
+      earlier < index and indexes.count(other => other == earlier) == 1
+    }
+
     if is_chosen(spot) and not cart.parts[index].fixed { indexes.push(index) }
   }
 
@@ -200,6 +248,23 @@ fn Layout.move(edit self, index: Int, to: Int) {
   @loads[shelf - 1] = @loads[shelf - 1].without_part(grams)
   @loads[to - 1] = @loads[to - 1].with_part(grams)
   @spots[index].shelf = to
+}
+
+// Moves a part from outside the band to the nearest shelf within it that has room, if any has.
+fn Layout.send(edit self, heavy: Int, cart: Cart, band: Band) {
+  proved require @is_of(cart) and @is_no_worse(cart, band, none)
+  proved require is_movable(heavy, cart) and must_be_flagged(cart.parts[heavy], cart, band)
+  proved require @spots[heavy].shelf == cart.parts[heavy].shelf
+  claim @is_of(cart) and @is_no_worse(cart, band, none)
+  claim every index, spot in @spots { index == heavy or spot == (old self).spots[index] }
+  claim @spots[heavy].shelf != cart.parts[heavy].shelf
+    or @band_is_too_full(cart.parts[heavy].grams, cart, band)
+  claim every grams: Grams {
+    if (old self).band_is_too_full(grams, cart, band) { @band_is_too_full(grams, cart, band) }
+  }
+
+  targets = nearest_first(cart, @spots[heavy].shelf, band, in_band: true)
+  if @first_with_room(targets, heavy) is some(shelf) { @move(heavy, shelf) }
 }
 
 fn Layout.take_turn(edit self, heavy: Int, cart: Cart, band: Band) {
@@ -261,6 +326,10 @@ fn nearest_first(cart: Cart, from: Int, band: Band, in_band: Bool) -> List<Int> 
   claim every shelf in result {
     cart.shelves_mm.get(shelf - 1) is some(height)
       and (band.waist_mm <= height <= band.shoulder_mm) == in_band
+  }
+
+  claim every at, height in cart.shelves_mm {
+    if (band.waist_mm <= height <= band.shoulder_mm) == in_band { result.has(at + 1) }
   }
 
   heights = cart.shelves_mm

@@ -5,6 +5,7 @@ import ./folder
 import ./listing
 import ./plan { Band, Cart, Entry, Part }
 import ./reach { must_be_flagged }
+import ./rearrange { destination }
 import ./sheets { Sheet, Tile }
 
 pub fn describe_part(part: Part) -> Text {
@@ -91,6 +92,10 @@ pub fn for_cart(
         + listing.limit_lines(cart, at + 1)
     tiles = sheet.flagged_tiles()
     spec entries = listing.flagged_on(cart, band, at + 1)
+    prove are_tiles_of(tiles, entries, cart, band) by {
+      flags_pick_out_entries(sheet.tiles, cart.entries_in_pick_order(at + 1), cart, band)
+    }
+
     for done, tile in tiles {
       invariant text == above.bytes + listing.flag_lines(entries[..done], cart, band)
 
@@ -135,12 +140,25 @@ fn moves(given: Cart, cart: Cart) -> Text {
   text
 }
 
-proof fn flags_pick_out_parts(tiles: [Tile], cart: Cart, band: Band) {
-  require every tile in tiles { tile.is_flagged == must_be_flagged(tile.part, cart, band) }
-  claim tiles.filter(tile => tile.is_flagged).map(tile => tile.part)
-    == tiles.map(tile => tile.part).filter(part => must_be_flagged(part, cart, band))
+spec fn are_tiles_of(tiles: [Tile], entries: [Entry], cart: Cart, band: Band) -> Bool {
+  tiles.size == entries.size and every at, tile in tiles {
+    tile.part == entries[at].part and tile.sent_to == destination(entries[at].index, cart, band)
+  }
+}
 
-  if not tiles.is_empty() { flags_pick_out_parts(tiles[..tiles.size - 1], cart, band) }
+proof fn flags_pick_out_entries(tiles: [Tile], entries: [Entry], cart: Cart, band: Band) {
+  require are_tiles_of(tiles, entries, cart, band)
+  require every tile in tiles { tile.is_flagged == must_be_flagged(tile.part, cart, band) }
+  claim are_tiles_of(
+    tiles.filter(tile => tile.is_flagged),
+    entries.filter(entry => must_be_flagged(entry.part, cart, band)),
+    cart,
+    band,
+  )
+
+  if not tiles.is_empty() {
+    flags_pick_out_entries(tiles[..tiles.size - 1], entries[..tiles.size - 1], cart, band)
+  }
 }
 
 pub fn summary(flagged: Int, shelves_over: Int) -> Text {

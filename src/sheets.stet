@@ -3,7 +3,7 @@ import ./capacity { Load }
 import ./plan { Band, Cart, Entry, Millimeters, Part }
 import ./ramp { PickOrder, Step }
 import ./reach { Zone, must_flag, must_be_flagged }
-import ./rearrange
+import ./rearrange { destination }
 
 // One part as it's drawn. `moved_from` is its old shelf, if rearranging has moved it. `sent_to` is
 // the shelf in the band where room is kept for it, if it's flagged and there is one.
@@ -32,7 +32,7 @@ pub fn Sheet.flagged_parts(self) -> List<Part> {
 }
 
 // The sheet has the shelf's height, zone and load, and its parts in pick order with the right
-// ones flagged.
+// ones flagged, each with its own destination.
 pub spec fn Sheet.shows(self, cart: Cart, band: Band, shelf: Int) -> Bool {
   @shelf == shelf
     and cart.shelves_mm.get(shelf - 1) == @height
@@ -40,6 +40,8 @@ pub spec fn Sheet.shows(self, cart: Cart, band: Band, shelf: Int) -> Bool {
     and (@zone is :high) == (@height > band.shoulder_mm)
     and @load.is_of(cart, shelf)
     and @tiles.map(tile => tile.part) == cart.shelf_in_pick_order(shelf)
+    and @tiles.map(tile => tile.sent_to)
+      == cart.entries_in_pick_order(shelf).map(entry => destination(entry.index, cart, band))
     and every tile in @tiles { tile.is_flagged == must_be_flagged(tile.part, cart, band) }
 }
 
@@ -148,6 +150,7 @@ fn for_shelf(
 ) -> Sheet {
   require 1 <= shelf <= cart.shelves_mm.size
   proved require given.parts.size == cart.parts.size and load.is_of(cart, shelf)
+  proved require cart.has_a_shelf_for_every_part() and advised == rearrange.as_advised(cart, band)
   proved require every part in cart.parts { order.picks.has(part.pick) }
   claim every tile in result.tiles {
     order.picks.has(tile.part.pick) and tile.step == order.step(tile.part.pick)
@@ -188,6 +191,7 @@ fn for_shelf(
 }
 
 fn entries_on(cart: Cart, shelf: Int) -> List<Entry> {
+  claim result == cart.entries_in_pick_order(shelf)
   claim result.map(entry => entry.part) == cart.shelf_in_pick_order(shelf)
   claim is_permutation(
     result.map(entry => entry.part),
