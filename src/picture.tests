@@ -103,9 +103,22 @@ test "a long name isn't broken or shortened in the middle of a number" {
     ("Front suspension strut with spring Ø320 LH", "Front suspension strut with|spring ⌀320 LH"),
   )
 
+  expect name_on_box(name).join("|") == lines
+}
+
+// The lines of the name on the box of a part that's alone on its shelf.
+fn name_on_box(name: Str) -> List<Text> {
   cart = Cart { name: "A", shelves_mm: [1000], parts: [Part { name, grams: 1, shelf: 1, pick: 1 }] }
   sheet = sheets.for_cart(cart, band)[0]
-  expect label_of(image_of(cart, sheet), sheet, 0).join("|") == "#1|{lines}|1 g"
+  label = label_of(image_of(cart, sheet), sheet, 0)
+  expect label.first() == "#1" and label.last() == "1 g"
+  copy label[1..label.size - 1]
+}
+
+test "long names that differ only in the middle can be told apart on their boxes" {
+  side = each("LH", "RH")
+  expect name_on_box("Suspension control arm lower {side} with ball joint")
+    == ["Suspension control arm lower", "{side} with ball joint"]
 }
 
 test "a box's words can be read on every part of the ramp" {
