@@ -1,4 +1,5 @@
 // These tests read the pixels back from the PPM file.
+import random
 import ./plan { Band, Part }
 import ./ramp
 import ./reading { Image, is_red }
@@ -119,6 +120,68 @@ test "long names that differ only in the middle can be told apart on their boxes
   side = each("LH", "RH")
   expect name_on_box("Suspension control arm lower {side} with ball joint")
     == ["Suspension control arm lower", "{side} with ball joint"]
+}
+
+// How many lines the pieces take, if each is kept whole and a space can go at the end of a line.
+fn lines_needed(pieces: [Text], columns: Int) -> Int {
+  var lines = 1, used = 0
+  for piece in pieces {
+    if piece != " " and used + piece.size > columns {
+      lines += 1
+      used = 0
+    }
+
+    used += piece.size
+  }
+
+  lines
+}
+
+// Returns a name as its letters, spaces and numbers, each of which has to be kept whole. It starts
+// with an H, whose stem shows the size of the type.
+fn random_name(edit rng: random.Rng) -> List<Text> {
+  (size, longest_word) =
+    (1 + rng.below(if rng.below(2) == 0 { 45 } else { 190 }), 2 + rng.below(30))
+  var pieces: List<Text> = ["H"]
+  while pieces.join("").size < size {
+    for _ in 0..=rng.below(longest_word) { pieces.push(["a", "K", "m"][rng.below(3)]) }
+    pieces.push(" ")
+    if rng.below(4) == 0 { pieces.push("{rng.below(1_000_000)}") }
+  }
+
+  pieces
+}
+
+test "a name is whole if its box can hold it, and is at full size if its words fit at that" {
+  var rng = random.new(each(1..=4)), seen = Set<Text>()
+  names = List.filled_by(100, _ => random_name(edit rng))
+  var cart = cart_with(1000, List.filled(names.size, 1))
+  for at, pieces in names { cart.parts[at].name = pieces.join("") }
+  sheet = sheets.for_cart(cart, band)[0]
+  image = image_of(cart, sheet)
+
+  for at, pieces in names {
+    name = cart.parts[at].name
+    label = label_of(image, sheet, at)
+    drawn = label[1..label.size - 1].join("").replace(" ", "")
+    Rect { x, y, .. } = deck.cell(deck_area(sheet), at)
+    is_full_size = image.at(x + 19, y + 79) == image.at(x + 18, y + 79)
+    words = name.words().list().flat_map(word => ["{word}", " "])
+    if words.all(word => word.size <= 14) and lines_needed(words, 14) <= 3 {
+      expect is_full_size
+      seen.add("full size")
+    }
+
+    if lines_needed(pieces, 28) <= 6 {
+      expect drawn == name.replace(" ", "")
+      if lines_needed(words, 28) > 6 { seen.add("broken words") }
+    } else {
+      expect drawn.contains("...") and not is_full_size
+      seen.add("too long")
+    }
+  }
+
+  expect seen.size == 3
 }
 
 test "a box's words can be read on every part of the ramp" {
