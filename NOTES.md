@@ -19,6 +19,7 @@ None.
 13. A fixed part never changes shelf, and nobody is told to move it.
 14. Marking a part as fixed changes nothing on any other cart.
 15. If every move that the list advises is made, each shelf that gains a part ends within its limits.
+16. A name that fits its box in half-size type is never shortened there.
 
 ## Other rules
 - A shelf exactly at waist or shoulder height is within the band.
@@ -41,8 +42,9 @@ None.
 - Sheets draw ASCII and ° ± µ ² ³ ¼ ½ ¾ as themselves, and Greek μ as µ. Ø, ø and ⌀ are a diameter sign, which can't pass for a zero or an O.
 - × is drawn as x, ß as ss, Ł as L and ł as l. U+2010 to U+2014 and the minus sign are a hyphen, ‘ ’ ′ a straight single quote, and “ ” ″ a straight double one. Accents are dropped, and ligatures, full-width characters and other kinds of space are drawn as the plain ones.
 - Any other character, such as ⁶ or one of Cyrillic, Chinese or another script, is one solid box on a sheet.
-- A name that's too long for its place on a sheet loses its middle. The printed list has names in full, as they're written.
-- A name is never broken or shortened within a number. A number includes its sign, decimals, power, fraction and groups of three digits, as in -2.5, 10³, 1 ½, 1-1/2 and 10 000. Where shortening would cut into one, a box has the name in half-size type. If the cut falls in a number even then, or in the heading or the foot, that whole number is left out for the dots.
+- A box holds 3 lines of 14 characters at full size, broken at spaces where it can be. A name that doesn't fit that way is drawn in half-size type, in up to 6 lines of 28. If it doesn't fit those either, each line is filled, even if that breaks a word.
+- A name that's still too long for its box, or that's too long for the heading or the foot, loses its middle. The printed list has names in full, as they're written.
+- A name is never broken or shortened within a number. A number includes its sign, decimals, power, fraction and groups of three digits, as in -2.5, 10³, 1 ½, 1-1/2 and 10 000. Where shortening would cut into one, that whole number is left out for the dots.
 
 ### Limits
 - A shelf over a limit gets an OVERLOADED line, an OVERFULL line or both, in that order, before its FLAGGED lines. It counts once in the list's last line, which is left out if there's no such shelf, and it makes the exit code 1.

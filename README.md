@@ -11,7 +11,7 @@ That saves `cart-1-shelf-1.ppm` to `cart-1-shelf-4.ppm`, and lists three parts t
 
 On a sheet, parts run from pale yellow for the cart's first pick to dark blue for its last. The shelf is amber below the waist, green within the band and violet above the shoulder. Flagged parts are outlined in red, and listed at the foot.
 
-Names on a sheet are drawn in plain Latin letters without accents, with ASCII's digits and punctuation and the signs ° ± µ ² ³ ¼ ½ ¾ and ⌀. **Cyrillic, Chinese and other scripts can't be drawn,** and each of their characters is a solid box. The printed list has every name as it's written.
+Names on a sheet are drawn in plain Latin letters without accents, with ASCII's digits and punctuation and the signs ° ± µ ² ³ ¼ ½ ¾ and ⌀. **Cyrillic, Chinese and other scripts can't be drawn,** and each of their characters is a solid box. A long name is drawn at half size on its part's box, and only loses its middle if it doesn't fit even then. The printed list has every name as it's written.
 
 The exit code is 1 if a part is flagged or a shelf is over a limit, and otherwise 0. It's 2 for a bad plan or command line, and 3 if the output couldn't be saved. As with other commands, a closed pipe ends it with 141.
 
@@ -87,7 +87,7 @@ In what follows, the plan is the rearranged one if there is one.
 - If the plan's own file is known, no old sheet is removed until it's been found that none of them is that file.
 - If the plan's own file is known, nothing is changed until it's been found that the new plan's name doesn't lead to it. The name is checked again once the folder has been made and cleared, in case it now leads somewhere else, but that isn't proved.
 
-**The proofs stop at the drawing, which is only tested.** The tests read the saved pixels back: the boxes' colors and red outlines, the ramp's colors at every step, the zones' tints on the shelf and in the side view, the shading of the shelf and the boxes, and the words on the boxes, tags, heading, badge, legend, side view and foot. test/large.py reads the box of each of 4,800 parts from the built program's sheets. Every Unicode character is tried in the lettering, and numbers of many forms are read back from long names, to see that none is cut. That nothing is drawn off the edge of a sheet is checked as it's drawn.
+**The proofs stop at the drawing, which is only tested.** The tests read the saved pixels back: the boxes' colors and red outlines, the ramp's colors at every step, the zones' tints on the shelf and in the side view, the shading of the shelf and the boxes, and the words on the boxes, tags, heading, badge, legend, side view and foot. test/large.py reads the box of each of 4,800 parts from the built program's sheets. Every Unicode character is tried in the lettering, and numbers of many forms are read back from long names, to see that none is cut. Random names are read back from their boxes, to see that none is shortened if it fits. That nothing is drawn off the edge of a sheet is checked as it's drawn.
 
 These are only tested too:
 - reading the plan's file and its JSON, and refusing its other mistakes

@@ -122,33 +122,27 @@ fn splits_number(line: [u8], at: Int) -> Bool {
   numerals.has(last) or marks.has(last) or last == other_glyph
 }
 
-// Where the part starts and ends that has to give way to three dots, if the line is too long. It's
-// the middle, since part names often differ only at the end.
-fn excess(line: [u8], columns: Int) -> (Int, Int)? {
-  if line.size <= columns { return none }
-  kept = columns - 3
-  (kept - kept / 2, line.size - kept / 2)
-}
-
-// Returns at most `columns` glyphs. A number is kept whole or left out whole.
+// Returns at most `columns` glyphs. It's the middle that gives way to three dots, since part names
+// often differ only at the end. A number is kept whole or left out whole.
 fn shortened(line: [u8], columns: Int) -> List<u8> {
   require columns >= 3
   claim result.size <= columns
 
-  (first, past) = excess(line, columns) else return copy line
-  var start = first, end = past
+  if line.size <= columns { return copy line }
+  kept = columns - 3
+  var start = kept - kept / 2, end = line.size - kept / 2
   while splits_number(line, start) { start -= 1 }
   while splits_number(line, end) { end += 1 }
   concat([line[..start], "...", line[end..]])
 }
 
-// Breaks at spaces where it can, and never within a number. The last line has all that's left,
-// which may be too much.
-fn wrapped(text: [u8], columns: Int, max_lines: Int) -> List<List<u8>> {
+// Never breaks within a number. With `keeps_words` it breaks at spaces where it can, and otherwise
+// it fills each line. The last line has all that's left, which may be too much.
+fn wrapped(text: [u8], columns: Int, max_lines: Int, keeps_words: Bool = true) -> List<List<u8>> {
   var lines = List<List<u8>>(), rest = text.trim()
   while rest.size > columns and lines.size < max_lines - 1 {
     breaks = List.filled_by(columns, at => at + 1).filter(at => not splits_number(rest, at))
-    end = breaks.last_where(at => rest[at] == ' ') else breaks.last() else break
+    end = breaks.last_where(at => keeps_words and rest[at] == ' ') else breaks.last() else break
     lines.push(copy rest[..end])
     rest = rest[end..].trim_start()
   }
@@ -187,16 +181,18 @@ pub fn write(edit canvas: Canvas, text: Str, area: Rect, color: Rgb, align: Alig
   draw_line(edit canvas, line, area.x + indent, area.y, scale, color)
 }
 
-// Writes as many lines as fit in the area. They're smaller if shortening would cut into a number.
+// Writes as many lines as fit in the area. To keep the text whole, it first uses smaller type, and
+// then breaks words.
 pub fn write_wrapped(edit canvas: Canvas, text: Str, area: Rect, scale: Int, color: Rgb) {
   line_height = (cell_height + 1) * scale
-  columns = area.width / (cell_width * scale)
-  lines = wrapped(glyphs(text), columns, area.height / line_height)
-  last = lines[lines.size - 1]
-  if scale > 1
-      and excess(last, columns) is some((start, end))
-      and (splits_number(last, start) or splits_number(last, end)) {
-    return write_wrapped(edit canvas, text, area, scale - 1, color)
+  (columns, max_lines) = (area.width / (cell_width * scale), area.height / line_height)
+  var lines = wrapped(glyphs(text), columns, max_lines)
+  if lines.any(line => line.size > columns) {
+    if scale > 1 {
+      return write_wrapped(edit canvas, text, area, scale - 1, color)
+    }
+
+    lines = wrapped(glyphs(text), columns, max_lines, keeps_words: false)
   }
 
   for at, line in lines {

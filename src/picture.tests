@@ -68,7 +68,7 @@ test "each box shows its own part's pick, name and weight, and there's no other 
     ["#41", "Kuhler □", "12,345 g"],
     ["#41", "Clip", "0 g"],
     ["#70", "Lower control", "arm", "5,000 g"],
-    ["#99", "Front", "suspension", "strut ...nt LH", "9 g"],
+    ["#99", "Front suspension strut with", "spring and mount LH", "9 g"],
     [],
     [],
     [],
@@ -120,6 +120,14 @@ test "long names that differ only in the middle can be told apart on their boxes
   side = each("LH", "RH")
   expect name_on_box("Suspension control arm lower {side} with ball joint")
     == ["Suspension control arm lower", "{side} with ball joint"]
+}
+
+test "words are broken before a name is shortened, and then it loses its middle" {
+  word = "Abcdefghijklmno "
+  expect name_on_box(word.repeat(6)) == List.filled(6, "Abcdefghijklmno")
+  expect name_on_box(word.repeat(7) + "LH")[3..] == ["efghijklmno Abcdefghijklmno", "LH"]
+  expect name_on_box("x".repeat(166) + "LH")[5] == "x".repeat(26) + "LH"
+  expect name_on_box("x".repeat(167) + "LH")[5] == "xxxxxxxxxxxxx...xxxxxxxxxxLH"
 }
 
 // How many lines the pieces take, if each is kept whole and a space can go at the end of a line.
