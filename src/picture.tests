@@ -107,6 +107,23 @@ test "a long name isn't broken or shortened in the middle of a number" {
   expect name_on_box(name).join("|") == lines
 }
 
+test "a number keeps its exponent, and a ratio both of its terms" {
+  (name, lines) = each(
+    ("Bleeder-res2.2E6", "Bleeder-res|2.2E6"),
+    ("Gearbox-ratio1:10", "Gearbox-ratio|1:10"),
+    (
+      "High voltage bleeder resistor rated at 2.2E6 ohm",
+      "High voltage bleeder|resistor rated at 2.2E6 ohm",
+    ),
+    (
+      "Planetary gearbox for lift drive ratio 1:10 LH",
+      "Planetary gearbox for lift|drive ratio 1:10 LH",
+    ),
+  )
+
+  expect name_on_box(name).join("|") == lines
+}
+
 // The lines of the name on the box of a part that's alone on its shelf.
 fn name_on_box(name: Str) -> List<Text> {
   cart = Cart { name: "A", shelves_mm: [1000], parts: [Part { name, grams: 1, shelf: 1, pick: 1 }] }
