@@ -1,3 +1,4 @@
+import random
 import shading { black, white }
 import ./reading { Image }
 
@@ -210,17 +211,22 @@ const numbers: List<Text> = [
   "10□³",
   "10□",
   "340123450000000017",
+  "2.2E6",
+  "1e6",
+  "5e-3",
+  "4E+2",
+  "1:10",
 ]
 
 // Writes the name on one line and then on several, and returns whatever is read there besides
-// letters, spaces and the dots for a missing middle.
+// the letter z, spaces and the dots for a missing middle.
 fn numbers_read(name: Str) -> List<Text> {
   area = Rect { x: 1, y: 1, width: 84, height: 40 }
   var canvas = Canvas(area.right() + 1, area.bottom() + 20, white)
   write_wrapped(edit canvas, name, area, 2, black)
   write(edit canvas, name, area.strip(area.height + 9, cell_height), black)
   text = Image.of(canvas).lines_in(Rect { x: 0, y: 0, width: canvas.width, height: canvas.height })
-  pieces = text.join("x").replace("...", "x").split('x').map(piece => "{piece.trim()}")
+  pieces = text.join("z").replace("...", "z").split('z').map(piece => "{piece.trim()}")
   pieces.filter(piece => piece != "")
 }
 
@@ -229,8 +235,8 @@ test "a number is read whole or not at all, wherever it comes in a name" {
   for (before, after) in [(0, 0), (4, 60), (14, 0), (28, 60)] {
     for shift in 0..16 {
       for name in [
-        ["x".repeat(before + shift), number, "x".repeat(after)].join(gap),
-        ["x".repeat(after), number, "x".repeat(before + shift)].join(gap),
+        ["z".repeat(before + shift), number, "z".repeat(after)].join(gap),
+        ["z".repeat(after), number, "z".repeat(before + shift)].join(gap),
       ] {
         expect numbers_read(name).filter(seen => seen != number) == []
       }
@@ -245,9 +251,40 @@ test "whatever numbers are read on a sheet are the name's own" (pieces: List<Pie
   for piece in pieces {
     number = numbers[Int(piece.number) % numbers.size]
     gap = if piece.is_spaced { " " } else { "" }
-    name.add("{"x".repeat(Int(piece.letters) % 16 + 1)}{gap}{number}{gap}")
+    name.add("{"z".repeat(Int(piece.letters) % 16 + 1)}{gap}{number}{gap}")
     written.push(number)
   }
 
   expect numbers_read(name).filter(seen => not written.has(seen)) == []
+}
+
+fn one_of(edit rng: random.Rng, choices: [Str]) -> Text { "{choices[rng.below(choices.size)]}" }
+
+fn random_term(edit rng: random.Rng) -> Text {
+  sign = one_of(edit rng, ["", "", "-", "+", "±"])
+  value = one_of(edit rng, ["1", "47", "2.2", "0,75", ".5", "10 000", "1½", "¾", "3/8", "1□"])
+  exponent = if rng.below(2) == 0 {
+    ""
+  } else {
+    one_of(edit rng, [
+      "e6", "E6", "e-3", "E+2", "E12", ".e3", ".E-3", "x10^6", " x 10³", "x10□", "*10^-3",
+    ])
+  }
+
+  sign + value + exponent
+}
+
+test "a number that's built of signs, exponents and ratios is read whole or not at all" {
+  var rng = random.new(1), read_whole = 0
+  for _ in 0..3000 {
+    terms = List.filled_by(1 + rng.below(3), _ => random_term(edit rng))
+    number = terms.join(one_of(edit rng, [":", " : "]))
+    gap = one_of(edit rng, ["", " "])
+    name = ["z".repeat(rng.below(70)), number, "z".repeat(rng.below(20))].join(gap)
+    seen = numbers_read(name)
+    expect (name, seen.filter(piece => piece != number)) == (name, [])
+    read_whole += seen.size
+  }
+
+  expect read_whole > 1000
 }
