@@ -44,7 +44,7 @@ None.
 - Any other character, such as ⁶ or one of Cyrillic, Chinese or another script, is one solid box on a sheet.
 - A box holds 3 lines of 14 characters at full size, broken at spaces where it can be. A name that doesn't fit that way is drawn in half-size type, in up to 6 lines of 28. If it doesn't fit those either, each line is filled, even if that breaks a word.
 - A name that's still too long for its box, or that's too long for the heading or the foot, loses its middle. The printed list has names in full, as they're written.
-- A name is never broken or shortened within a number. A number includes its sign, decimals, power, fraction and groups of three digits, as in -2.5, 10³, 1 ½, 1-1/2 and 10 000. Where shortening would cut into one, that whole number is left out for the dots.
+- A name is never broken or shortened within a number. A number includes its sign, decimals, power, fraction and groups of three digits, as in -2.5, 10³, 1 ½, 1-1/2 and 10 000, and its exponent, as in 2.2E6, 5e-3 and 2.2×10³. A ratio such as 1:10 or 1 : 10 is one number, but "Stage 1: 10 mm" has two. Where shortening would cut into one, that whole number is left out for the dots.
 
 ### Limits
 - A shelf over a limit gets an OVERLOADED line, an OVERFULL line or both, in that order, before its FLAGGED lines. It counts once in the list's last line, which is left out if there's no such shelf, and it makes the exit code 1.

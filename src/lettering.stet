@@ -109,10 +109,44 @@ fn is_link(line: [u8], at: Int) -> Bool {
   }
 }
 
+// These tie a number to its exponent, or to the next term of a ratio, as in 2.2E6 and 1:10.
+const ties: List<Text> = ["e", "E", ".e", ".E", ":", " : "]
+
+// These tie it to a power of ten, as in 2.2x10³, but not to any other number, as in M12x140.
+const times_signs: List<Text> = ["x", " x ", "*", " * "]
+const power_starts: List<u8> = glyphs("^²³") + [other_glyph]
+
+fn starts_with_power_of_ten(line: [u8]) -> Bool {
+  line.starts_with("10") and line.get(2) is some(next) and power_starts.has(next)
+}
+
+// The size of the tie that the line starts with, if more of the number comes after it.
+fn tie_size(line: [u8]) -> Int? {
+  if times_signs.first_where(sign => line.starts_with(sign)) is some(sign) {
+    return if starts_with_power_of_ten(line[sign.size..]) { sign.size } else { none }
+  }
+
+  tie = try ties.first_where(tie => line.starts_with(tie))
+  rest = line[tie.size..]
+  if starts_with_number(rest) or rest.first() == other_glyph { tie.size } else { none }
+}
+
+// Whether a cut just before `at` is within a tie, or at either end of it. No tie has over 3 glyphs.
+fn splits_tie(line: [u8], at: Int) -> Bool {
+  for start in max(at - 3, 1)..=at {
+    follows_number = numerals.has(line[start - 1]) or line[start - 1] == other_glyph
+    if follows_number and tie_size(line[start..]) is some(size) and at <= start + size {
+      return true
+    }
+  }
+
+  false
+}
+
 // Whether cutting the line just before `at` would leave a piece that reads as a different number.
 fn splits_number(line: [u8], at: Int) -> Bool {
   if not 0 < at < line.size { return false }
-  if is_link(line, at - 1) or is_link(line, at) { return true }
+  if is_link(line, at - 1) or is_link(line, at) or splits_tie(line, at) { return true }
 
   (last, next) = (line[at - 1], line[at])
   if next == other_glyph { return numerals.has(last) }

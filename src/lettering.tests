@@ -147,6 +147,13 @@ test "separate numbers may go on separate lines, and one that fits on no line is
   expect wrap("No 12345678901 LH", 10, 3) == ["No", "... LH"]
 }
 
+test "an e, a colon or an x that isn't within a number doesn't hold a line together" {
+  expect wrap("Stage 1: 10 mm", 10, 3) == ["Stage 1:", "10 mm"]
+  expect wrap("ABCDEFG12elbow", 10, 3) == ["ABCDEFG12e", "lbow"]
+  expect wrap("ABCDEFGHIe10", 10, 3) == ["ABCDEFGHIe", "10"]
+  expect wrap("ABCDEFGH8x100", 10, 3) == ["ABCDEFGH8x", "100"]
+}
+
 type Letter = a | b | space
 
 test "wrapping loses no letter of a name, unless dots show where" (letters: List<Letter>) {

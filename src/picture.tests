@@ -428,6 +428,20 @@ test "a long name doesn't push the pick or the weight out of the foot's list" {
     == "- pick 4: {"x".repeat(66)}...{"x".repeat(66)}, 7,200 g"
 }
 
+test "the heading and the foot keep an exponent or a ratio with its number, or leave out both" {
+  number = each("2.2E6", "5e-3", "1:10")
+  for before in 58..74 {
+    name = "x".repeat(before) + number + "x".repeat(200)
+    cart = Cart { name, shelves_mm: [300], parts: [Part { name, grams: 7200, shelf: 1, pick: 4 }] }
+    sheet = sheets.for_cart(cart, band)[0]
+    image = image_of(cart, sheet)
+    heading = image.lines_in(Rect { x: 0, y: 0, width: 930, height: 66 })[0].replace("x", "")
+    foot = image.lines_in(foot_of(image, sheet))[1].replace("x", "")
+    expect heading == "Cart: ..." or heading == "Cart: {number}..."
+    expect foot == "- pick 4: ..., 7,200 g" or foot == "- pick 4: {number}..., 7,200 g"
+  }
+}
+
 test "a shelf over a limit says so in its badge and at its foot, and nothing is red" {
   overloaded: Text = "OVERLOADED: 9,000 g, limit 8,999 g."
   overfull: Text = "OVERFULL: 2 parts, limit 1."
