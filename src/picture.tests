@@ -80,6 +80,9 @@ test "a name's signs are drawn in the heading, on its box and at the foot" {
     ("Bolt M8×40", "Bolt M8x40"),
     ("Disc Ø320 ±0.1", "Disc ⌀320 ±0.1"),
     ("Elbow 45°", "Elbow 45°"),
+    ("Elbow 45\u{ba}", "Elbow 45°"),
+    ("Divider 2ⁿ", "Divider 2□"),
+    ("Écrou à œil", "Ecrou a oeil"),
     ("Cable 2.5 mm²", "Cable 2.5 mm²"),
     ("Pipe 1½\u{2033}", `Pipe 1½"`),
     ("Pipe 1¼", "Pipe 1¼"),
