@@ -66,13 +66,17 @@ test "a power, a fraction or a struck-out sign isn't drawn as something that it'
   expect glyphs(each("≠ M8", "=\u{338} M8")) == "\u{7f} M8".bytes
 }
 
+test "a raised or lowered letter is a box, and doesn't drop to the line" {
+  for char in "ªⁿⁱᵏˣᴬᴼᵒₐₒₓₙᵢⱼᴭꟹ".chars { expect read_back("2{char}") == ["2□"] }
+}
+
 test "another way to write a letter, a digit or a space is drawn as the plain one" {
   expect glyphs("Ｍ８－１\u{a0}ﬁn Ku\u{308}hler") == "M8-1 fin Kuhler".bytes
 }
 
 // Each of these characters is drawn as the text beside it.
 const listed: List<(Text, Text)> = [
-  ("°", "°"),
+  ("°\u{ba}", "°"),
   ("±", "±"),
   ("\u{b5}\u{3bc}", "\u{b5}"),
   ("²", "²"),
@@ -83,6 +87,10 @@ const listed: List<(Text, Text)> = [
   ("Øø⌀", "⌀"),
   ("×", "x"),
   ("ß", "ss"),
+  ("œ", "oe"),
+  ("Œ", "OE"),
+  ("æǣǽ", "ae"),
+  ("ÆǢǼ", "AE"),
   ("Ł", "L"),
   ("ł", "l"),
   ("\u{2010}\u{2011}\u{2012}\u{2013}\u{2014}\u{2212}", "-"),
@@ -112,7 +120,10 @@ test "a listed sign with a mark on it is still a box" {
 fn means_the_same(char: Char, drawn: [u8]) -> Bool {
   if unicode.digit_value(char) is some(digit) { return drawn == "{digit}".bytes }
   if unicode.is_letter(char) {
-    return not drawn.is_empty() and drawn.all(c => c.is_letter())
+    // Only capitals and small letters stand on the line. Raised and lowered ones are neither.
+    stands_on_line =
+      unicode.category(char) is :uppercase_letter | :lowercase_letter | :titlecase_letter
+    return stands_on_line and not drawn.is_empty() and drawn.all(c => c.is_letter())
   }
 
   if char.is_space() { return drawn == " ".bytes }
