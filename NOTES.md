@@ -39,9 +39,9 @@ None.
 - Old sheets are removed before any new one is saved, so a run that fails may leave too few sheets, but never those of two plans. The list is only printed once every sheet is saved. Runs into one folder take turns.
 - A closed pipe, as with `| head`, ends a run quietly with 141, after every sheet is saved.
 - A run doesn't clear the hidden `.cart-N-shelf-M.ppm.*.saving~` that an interrupted one left, unless it saves that sheet again.
-- Sheets draw ASCII and ° ± µ ² ³ ¼ ½ ¾ as themselves, and Greek μ as µ. Ø, ø and ⌀ are a diameter sign, which can't pass for a zero or an O.
-- × is drawn as x, ß as ss, Ł as L and ł as l. U+2010 to U+2014 and the minus sign are a hyphen, ‘ ’ ′ a straight single quote, and “ ” ″ a straight double one. Accents are dropped, and ligatures, full-width characters and other kinds of space are drawn as the plain ones.
-- Any other character, such as ⁶ or one of Cyrillic, Chinese or another script, is one solid box on a sheet.
+- Sheets draw ASCII and ° ± µ ² ³ ¼ ½ ¾ as themselves, Greek μ as µ, and the ordinal sign º as °. Ø, ø and ⌀ are a diameter sign, which can't pass for a zero or an O.
+- × is drawn as x, ß as ss, œ, Œ, æ and Æ as oe, OE, ae and AE, Ł as L and ł as l. U+2010 to U+2014 and the minus sign are a hyphen, ‘ ’ ′ a straight single quote, and “ ” ″ a straight double one. Accents are dropped, and ligatures, full-width characters and other kinds of space are drawn as the plain ones.
+- Any other character, such as ⁶, a raised or lowered letter like ⁿ or ª, or one of Cyrillic, Chinese or another script, is one solid box on a sheet.
 - A box holds 3 lines of 14 characters at full size, broken at spaces where it can be. A name that doesn't fit that way is drawn in half-size type, in up to 6 lines of 28. If it doesn't fit those either, each line is filled, even if that breaks a word.
 - A name that's still too long for its box, or that's too long for the heading or the foot, loses its middle. The printed list has names in full, as they're written.
 - A name is never broken or shortened within a number. A number includes its sign, decimals, power, fraction and groups of three digits, as in -2.5, 10³, 1 ½, 1-1/2 and 10 000, and its exponent, as in 2.2E6, 5e-3 and 2.2×10³. A ratio such as 1:10 or 1 : 10 is one number, but "Stage 1: 10 mm" has two. Where shortening would cut into one, that whole number is left out for the dots.

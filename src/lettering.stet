@@ -17,10 +17,15 @@ pub const cell_height = 9
 
 fn is_accent(char: Char) -> Bool { char is '\u{300}'..='\u{36f}' }
 
+fn is_raised_or_lowered_letter(char: Char) -> Bool {
+  char == 'ª' or unicode.category(char) is :modifier_letter
+}
+
 // Returns the character in ASCII, if it means the same there. Kühler can be read as Kuhler, but
-// 10⁶ isn't 106, and ≠ isn't =.
+// 10⁶ isn't 106, 2ⁿ isn't 2n, and ≠ isn't =.
 fn plain_form(char: Char) -> List<u8>? {
   if char is ' '..='~' { return [u8(Int(char))] }
+  if is_raised_or_lowered_letter(char) { return none }
 
   var plain = List<u8>()
   for piece in unicode.nfkd("{char}").chars {
@@ -41,8 +46,13 @@ fn stand_in(char: Char) -> Str? {
   match char {
     'Ø' | 'ø' => "⌀"
     '\u{3bc}' => "µ"  // Greek mu is drawn as the micro sign.
+    '\u{ba}' => "°"   // The ordinal sign is often typed for degrees.
     '×' => "x"
     'ß' => "ss"
+    'œ' => "oe"
+    'Œ' => "OE"
+    'æ' | 'ǣ' | 'ǽ' => "ae"
+    'Æ' | 'Ǣ' | 'Ǽ' => "AE"
     'Ł' => "L"
     'ł' => "l"
     '\u{2010}'..='\u{2014}' | '\u{2212}' => "-"

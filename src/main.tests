@@ -69,6 +69,15 @@ test "the list has names as they're written, whatever the sheets draw" with scen
   })
 }
 
+test "the list doesn't redraw an ordinal sign or a ligature, or shorten a name" with scenarios {
+  run_as_written()
+  name = each("Elbow 45\u{ba}", "Écrou à œil M8", "Suspension control arm lower LH with ball joint")
+  with_tool(() => {
+    result = run_command("- out", input: unsafe_plan.replace("Hub", name))
+    expect result.stdout.lines()[2] == "    FLAGGED pick 1: {name}, 6,000 g. Move to shelf 2."
+  })
+}
+
 test "a shelf over a limit is listed, and the exit code is 1 with nothing flagged" with scenarios {
   input = """
     \{"band": \{"waist_mm": 900, "shoulder_mm": 1400}, "carts": [
