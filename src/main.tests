@@ -219,6 +219,14 @@ test "each shelf of each cart gets its own file, even if the carts share a name"
   })
 }
 
+test "a folder's path may end in /." with scenarios {
+  with_tool(() => {
+    write_file("out/keep.txt", "Line 3\n")
+    expect run_command("unsafe.json out/.") == run_command("unsafe.json other")
+    expect io.list_names("out") == ["cart-1-shelf-1.ppm", "cart-1-shelf-2.ppm", "keep.txt"]
+  })
+}
+
 test "sheets that can't be saved exit with 3" with scenarios {
   with_tool(() => {
     result = run_command("safe.json unsafe.json")
