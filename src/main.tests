@@ -538,6 +538,37 @@ test "NEW can't have a sheet's name in the folder, but can in another" with scen
   })
 }
 
+test "a folder gets the same sheets and the same refusals, however its path ends" with scenarios {
+  run_as_written()
+  (out, is_there): (Path, Bool) = each(("out", true), ("out", false), ("a/b", false), (".", true))
+  spelled = "{out}{each("/", "/.", "/./", "//.", "/./.")}"
+  with_tool(() => {
+    if is_there { write_file("{out}/cart-2-shelf-1.ppm", "earlier") }
+    expect run_command("--rearrange {out}/cart-1-shelf-1.ppm unsafe.json {spelled}")
+      == clash_with_sheet
+    expect run_command("--rearrange {spelled}/cart-1-shelf-1.ppm unsafe.json {spelled}")
+      == clash_with_sheet
+    expect io.exists(out) == is_there
+
+    // A sheet's name is only refused in this folder.
+    io.make_folders("other")
+    expect run_command("--rearrange other/cart-1-shelf-1.ppm unsafe.json {spelled}").exit_code == 0
+    expect run_command("--rearrange {out}/new.json unsafe.json {spelled}")
+      == run_command("--rearrange plain/new.json unsafe.json plain")
+    for name in ["cart-1-shelf-1.ppm", "cart-1-shelf-2.ppm", "cart-2-shelf-1.ppm", "new.json"] {
+      expect read_file_bytes("{out}/{name}") == read_file_bytes("plain/{name}")
+    }
+
+    write_file("{out}/cart-1-shelf-2.ppm", safe_plan)
+    expect run_command("{out}/cart-1-shelf-2.ppm {spelled}") == CommandResult {
+      exit_code: 2,
+      stderr: "cart-sheets: the plan has a sheet's name, and would be replaced\n",
+    }
+
+    expect read_file("{out}/cart-1-shelf-2.ppm") == safe_plan
+  })
+}
+
 test "NEW can't reach a sheet by way of links, even if the sheet isn't there yet" with scenarios {
   run_as_written()
   (new, has_sheet) =
