@@ -118,7 +118,9 @@ pub fn prepare(folder: Path, plan_file: io.Stat?) -> io.Lock {
   claim never uses files except [files.read, io.make_folders, io.lock, io.remove]
 
   io.make_folders(folder)
-  lock = io.lock("{folder}/")
+
+  // The ending keeps a file from being locked or made. A bare / would make out/. an invalid path.
+  lock = io.lock("{folder}/.")
   old_sheets = io.list_names(folder).filter(name => is_sheet_name(name))
   if plan_file is some(input) and is_among(input, folder, old_sheets) { fail HoldsPlan {} }
 

@@ -28,6 +28,12 @@ expect_text out 'FLAGGED pick 1: Hub, 6,000 g'
 [ "$(ls sheets | tr '\n' ' ')" = 'cart-1-shelf-1.ppm cart-1-shelf-2.ppm ' ]
 [ "$(head -n 1 sheets/cart-1-shelf-1.ppm)" = P6 ]
 
+# A folder's path may end in /. whether or not the folder is there.
+for folder in dotted/. dotted/. "$PWD/deep/er/." ./.; do
+  expect_exit 1 "$PROGRAM" plan.json "$folder"
+  cmp sheets/cart-1-shelf-2.ppm "$folder/cart-1-shelf-2.ppm"
+done
+
 # A plan that has a sheet's name is kept, even if it comes by way of standard input.
 expect_exit 1 "$PROGRAM" - sheets < plan.json
 cp plan.json sheets/cart-1-shelf-1.ppm
