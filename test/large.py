@@ -164,3 +164,36 @@ full = make_cart("Full", 1500) | {"shelves_mm": [300, 900, 1400, 1900]}
 full["max_parts"] = [sum(part["shelf"] == shelf for part in full["parts"]) for shelf in (1, 2, 3, 4)]
 check_swaps(full)
 check_swaps(full | {"parts": [part | {"fixed": rng.random() < 0.2} for part in full["parts"]]})
+
+
+def check_advice(cart):
+    """Makes every move that the list advises, and reads the same advice from each sheet's foot."""
+    given = json.dumps({"band": plan["band"], "carts": [cart]})
+    command = [os.environ["PROGRAM"], "-", "sheets"]
+    run = subprocess.run(command, input=given, capture_output=True, text=True)
+    assert (run.returncode, run.stderr) == (1, ""), run.stderr
+
+    advice = dict(re.findall(r"FLAGGED pick \d+: (\S+), \S+ g\. (.*)", run.stdout))
+    moves = {"Move to shelf 2.": 2, "Move to shelf 3.": 3}
+    assert set(advice.values()) == {*moves, "No shelf within the band has room."}
+    loads = Counter()
+    for part in cart["parts"]:
+        loads[moves.get(advice.get(part["name"]), part["shelf"])] += part["grams"]
+    assert all(load <= cart["max_grams"][shelf - 1] for shelf, load in loads.items())
+
+    at_foot = {}
+    for shelf in (1, 4):
+        height, pixel = read_ppm(f"sheets/cart-1-shelf-{shelf}.ppm")
+        rows = math.ceil(sum(part["shelf"] == shelf for part in cart["parts"]) / COLUMNS)
+        foot = FIRST_CELL[1] + rows * CELL_SIZE[1] + FOOT_BELOW_CELLS
+        for top in range(foot, height - LINE_HEIGHT, LINE_HEIGHT):
+            line = read_text(pixel, FOOT_LEFT, top, 2, 70)
+            if listed := re.match(r"- pick \d+: (\S+),", line):
+                at_foot[listed[1]] = heading
+            else:
+                heading = line.removeprefix("Too heavy for this height. ")
+    assert at_foot == advice
+
+
+grams = [sum(p["grams"] for p in full["parts"] if p["shelf"] == shelf) for shelf in (1, 2, 3, 4)]
+check_advice(full | {"max_parts": [1500] * 4, "max_grams": [load + 1_000_000 for load in grams]})
