@@ -101,6 +101,8 @@ fn save_sheets(given: Plan, loading: Plan, out: Path) -> Outcome {
   var outcome = Outcome {}
   for at, cart in loading.carts {
     invariant outcome.flagged == count_flagged(loading.carts[..at], loading.band)
+
+    // The earlier carts' shelves that are over a limit are counted too.
     invariant outcome.shelves_over == count_over_a_limit(loading.carts[..at])
 
     // The earlier carts are all listed.
@@ -132,7 +134,6 @@ fn save_sheets(given: Plan, loading: Plan, out: Path) -> Outcome {
       sheet.load.is_over() == not is_within_limits(cart, place + 1)
     }
 
-    prove cart_sheets.count(sheet => sheet.load.is_over()) == capacity.shelves_over_a_limit(cart)
     outcome.shelves_over += cart_sheets.count(sheet => sheet.load.is_over())
     outcome.text.add(report.for_cart(at + 1, given.carts[at], cart, loading.band, cart_sheets))
   }

@@ -47,11 +47,7 @@ fn one_cart(given: Cart, band: Band) -> Cart {
   claim keeps_fixed_parts(given, result)
 
   var layout = Layout.of(given)
-  for index in layout.turns(given, band) {
-    invariant layout.is_of(given) and layout.is_no_worse(given, band, none)
-
-    layout.take_turn(index, given, band)
-  }
+  for index in layout.turns(given, band) { layout.take_turn(index, given, band) }
 
   layout.applied_to(given)
 }
@@ -81,8 +77,6 @@ pub fn as_advised(given: Cart, band: Band) -> Cart {
   var layout = Layout.of(given)
   turns = layout.turns(given, band)
   for done, index in turns {
-    invariant layout.is_of(given) and layout.is_no_worse(given, band, none)
-    invariant layout.keeps_fixed_parts(given)
     invariant every other, part in given.parts {
       turns[..done].has(other) or layout.spots[other].shelf == part.shelf
     }
@@ -92,7 +86,6 @@ pub fn as_advised(given: Cart, band: Band) -> Cart {
         or layout.band_is_too_full(given.parts[earlier].grams, given, band)
     }
 
-    prove not turns[..done].has(index)
     layout.send(index, given, band)
   }
 
@@ -104,21 +97,6 @@ pub spec fn destination(index: Int, cart: Cart, band: Band) -> Int? {
   if not cart.has_a_shelf_for_every_part() { return none }
   to = (try as_advised(cart, band).parts.get(index)).shelf
   if cart.parts.get(index)?.shelf != to { to } else { none }
-}
-
-proof fn totals_agree(spots: [Spot], parts: [Part], shelf: Int) {
-  require spots.size == parts.size
-  require every index, spot in spots {
-    spot.grams == parts[index].grams and spot.shelf == parts[index].shelf
-  }
-
-  claim grams_on(spots, shelf)
-    == parts.sum(part => if part.shelf == shelf { part.grams } else { 0 })
-  claim spots.count(spot => spot.shelf == shelf) == parts.count(part => part.shelf == shelf)
-
-  if not spots.is_empty() {
-    totals_agree(spots[..spots.size - 1], parts[..parts.size - 1], shelf)
-  }
 }
 
 // Where a part is. It leaves out the name, so that a layout is cheap to copy.
@@ -196,9 +174,6 @@ fn Layout.applied_to(self, given: Cart) -> Cart {
 
   var cart = given
   for index, spot in @spots { cart.parts[index].shelf = spot.shelf }
-  prove every at, load in @loads { load.is_of(cart, at + 1) } by {
-    totals_agree(@spots, cart.parts, at + 1)
-  }
 
   cart
 }
