@@ -170,6 +170,55 @@ test "fixed parts count toward their shelves' limits" with scenarios {
   })
 }
 
+const edges: Str = embed "../test/plans/edges.json"
+const edges_list: Str = embed "../test/plans/edges.txt"
+const largest_weights: Str = embed "../test/plans/largest-weights.json"
+const largest_weights_list: Str = embed "../test/plans/largest-weights.txt"
+
+test "the list is right at the edges of the band and of 5000 g, with tied picks" with scenarios {
+  with_tool(() => {
+    expect run_command("- out", input: edges) == CommandResult { exit_code: 1, stdout: edges_list }
+  })
+}
+
+test "the list gives the largest weights and their total exactly" with scenarios {
+  with_tool(() => {
+    expect run_command("- out", input: largest_weights)
+      == CommandResult { exit_code: 1, stdout: largest_weights_list }
+  })
+}
+
+test "a mistake anywhere in a plan refuses all of it, and is named" with scenarios {
+  run_as_written()
+  second_cart = `}]}, {"name": "B", "shelves_mm": [300, 1000], "parts": [`
+    + `{"name": "Clip", "grams": 5, "shelf": 3, "pick": 1}]}]}`
+  (from, to, message): (Str, Str, Str) = each(
+    ("}]}]}", second_cart, "Clip is on shelf 3, but cart B has 2 shelves"),
+    ("1400", "900", `line 1: "band": the waist must be lower than the shoulder`),
+    (
+      `"parts"`,
+      `"max_gram": [9000, 9000], "parts"`,
+      `"carts[0]": line 3: max_gram isn't allowed here. Did you mean max_grams?`,
+    ),
+    ("]}]}\n", "", "line 3: must be JSON, but ends too soon"),
+  )
+
+  with_tool(() => {
+    expect run_command("- out", input: unsafe_plan.replace(from, to))
+      == CommandResult { exit_code: 2, stderr: "cart-sheets: {message}\n" }
+    expect not io.exists("out")
+  })
+}
+
+test "a command line without a folder exits with 2" with scenarios {
+  with_tool(() => {
+    expect run_command("unsafe.json") == CommandResult {
+      exit_code: 2,
+      stderr: "cart-sheets: too few arguments for PLAN FOLDER: expected 2 (see --help)\n",
+    }
+  })
+}
+
 test "a list of limits that's too short exits with 2, and is named" with scenarios {
   limits = `"max_grams": [9000, 9000], "max_parts": [4], "parts"`
   with_tool(() => {
