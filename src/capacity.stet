@@ -39,6 +39,12 @@ pub spec fn count_over_a_limit(carts: [Cart]) -> Int {
   carts.sum(cart => shelves_over_a_limit(cart))
 }
 
+pub spec fn has_shelf_over_a_limit(carts: [Cart]) -> Bool {
+  any cart in carts {
+    any shelf in 1..=cart.shelves_mm.size { not is_within_limits(cart, shelf) }
+  }
+}
+
 // One shelf's totals and limits. A plan may give any weight, so their sum needn't fit in an Int.
 pub data Load { grams: i128, parts: Int, max_grams: Grams?, max_parts: Count? }
 

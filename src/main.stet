@@ -2,16 +2,15 @@
 import cli
 import io
 import system
-import ./capacity { count_over_a_limit, is_within_limits }
 import ./folder
 import ./listing
 import ./new_plan
 import ./picture
 import ./plan { Plan }
-import ./reach { count_flagged, must_be_flagged }
 import ./rearrange
 import ./report
-import ./sheets
+import ./sheets { Sheet }
+import ./verdict { Verdict, due_exit_code }
 
 // Nothing is printed but the list, or the help.
 claim never uses Stdout except [run, cli.read, cli.report]
@@ -61,8 +60,6 @@ fn read_source(path: Path?) -> Source {
   Source { bytes: redirected.read_all(), file: redirected.stat() }
 }
 
-data Outcome { text: Text = "", flagged: Int = 0, shelves_over: Int = 0 }
-
 // The sheets of the cart's shelves 1 to `last` have all been saved.
 spec fn has_saved(cart_number: Int, last: Int) -> Bool {
   every shelf in 1..=last {
@@ -72,25 +69,14 @@ spec fn has_saved(cart_number: Int, last: Int) -> Bool {
   }
 }
 
-spec fn has_same_parts(given: Plan, loading: Plan) -> Bool {
-  loading.carts.size == given.carts.size
-    and every at, cart in loading.carts { rearrange.differs_only_in_shelves(given.carts[at], cart) }
-}
-
-// `given` is the plan before any rearranging.
-fn save_sheets(given: Plan, loading: Plan, out: Path) -> Outcome {
-  proved require has_same_parts(given, loading)
-  claim if succeeds { result.flagged == count_flagged(loading.carts, loading.band) }
-  claim if succeeds { result.shelves_over == count_over_a_limit(loading.carts) }
-  claim if succeeds {
-    result.text == listing.of_carts(given.carts, loading.carts, loading.band)
-  }
+fn save_sheets(out: Path, loading: Plan, plan_sheets: [List<Sheet>]) {
+  proved require sheets.show_plan(plan_sheets, loading)
 
   // Each file gets the picture of its own cart's own shelf.
   claim before folder.save_sheet(_, number, shelf, ppm) {
     loading.carts.get(number - 1) is some(cart)
-      and given.carts.get(number - 1) is some(as_given)
-      and sheets.for_cart(cart, loading.band, as_given).get(shelf - 1) is some(sheet)
+      and plan_sheets.get(number - 1) is some(cart_sheets)
+      and cart_sheets.get(shelf - 1) is some(sheet)
       and ppm == picture.draw(cart, loading.band, sheet).to_ppm()
   }
 
@@ -98,28 +84,13 @@ fn save_sheets(given: Plan, loading: Plan, out: Path) -> Outcome {
     every at, cart in loading.carts { has_saved(at + 1, cart.shelves_mm.size) }
   }
 
-  var outcome = Outcome {}
   for at, cart in loading.carts {
-    invariant outcome.flagged == count_flagged(loading.carts[..at], loading.band)
-
-    // The earlier carts' shelves that are over a limit are counted too.
-    invariant outcome.shelves_over == count_over_a_limit(loading.carts[..at])
-
-    // The earlier carts are all listed.
-    invariant outcome.text == listing.of_carts(given.carts, loading.carts[..at], loading.band)
-
-    // Their sheets are all saved.
     invariant every earlier in 0..at {
       has_saved(earlier + 1, loading.carts[earlier].shelves_mm.size)
     }
 
-    cart_sheets = sheets.for_cart(cart, loading.band, given.carts[at])
-    for done, sheet in cart_sheets {
-      invariant outcome.flagged
-        == count_flagged(loading.carts[..at], loading.band)
-          + cart_sheets[..done].sum(each => each.flag_count())
-
-      // Saving this cart's sheets doesn't undo that.
+    for done, sheet in plan_sheets[at] {
+      // Saving this cart's sheets doesn't undo the earlier carts'.
       invariant every earlier in 0..at {
         has_saved(earlier + 1, loading.carts[earlier].shelves_mm.size)
       }
@@ -127,18 +98,8 @@ fn save_sheets(given: Plan, loading: Plan, out: Path) -> Outcome {
       invariant has_saved(at + 1, done)
 
       folder.save_sheet(out, at + 1, sheet.shelf, picture.draw(cart, loading.band, sheet).to_ppm())
-      outcome.flagged += sheet.flagged_parts().size
     }
-
-    prove every place, sheet in cart_sheets {
-      sheet.load.is_over() == not is_within_limits(cart, place + 1)
-    }
-
-    outcome.shelves_over += cart_sheets.count(sheet => sheet.load.is_over())
-    outcome.text.add(report.for_cart(at + 1, given.carts[at], cart, loading.band, cart_sheets))
   }
-
-  outcome
 }
 
 // NEW has been found to be neither the plan's own file nor one of the folder's sheets.
@@ -151,8 +112,8 @@ spec fn was_checked(options: Options, source: Source) -> Bool {
 }
 
 // NEW comes between the old sheets and the new, so that no sheet shows a move that NEW lacks.
-fn save_files(options: Options, source: Source, given: Plan, loading: Plan) -> Outcome {
-  proved require has_same_parts(given, loading)
+fn save_files(options: Options, source: Source, loading: Plan, plan_sheets: [List<Sheet>]) {
+  proved require sheets.show_plan(plan_sheets, loading)
   claim before folder.prepare(_, _) { was_checked(options, source) }
   claim before new_plan.save(path, _, _) { options.new_file is some(file) and path == file.path() }
 
@@ -176,7 +137,7 @@ fn save_files(options: Options, source: Source, given: Plan, loading: Plan) -> O
     new_plan.save(file.path(), source.bytes, loading) catch cause { fail plan_not_saved(cause) }
   }
 
-  save_sheets(given, loading, out) catch cause { fail sheets_not_saved(cause) }
+  save_sheets(out, loading, plan_sheets) catch cause { fail sheets_not_saved(cause) }
 }
 
 fn check_new_file(path: Path, source: Source, out: Path) {
@@ -196,18 +157,6 @@ fn sheets_not_saved(cause: io.Error) -> Failure {
   :write_failed("not all sheets were saved: {cause}")
 }
 
-spec fn has_flagged_part(loading: Plan) -> Bool {
-  any cart in loading.carts {
-    any part in cart.parts { must_be_flagged(part, cart, loading.band) }
-  }
-}
-
-spec fn has_shelf_over_a_limit(loading: Plan) -> Bool {
-  any cart in loading.carts {
-    any shelf in 1..=cart.shelves_mm.size { not is_within_limits(cart, shelf) }
-  }
-}
-
 // It's the plan that was parsed, and it's been rearranged just if that was asked for.
 spec fn is_plan_to_load(options: Options, given: Plan, loading: Plan) -> Bool {
   (any plan.parse(_) returned parsed { given == parsed })
@@ -218,54 +167,63 @@ spec fn is_plan_to_load(options: Options, given: Plan, loading: Plan) -> Bool {
     }
 }
 
-// The list is printed last, so that a reader who goes away can't leave sheets unsaved.
+// `given` is the plan as it was read, and `loading` is the same plan after any rearranging. The
+// list is printed last, so that a reader who goes away can't leave sheets unsaved.
 fn run(options: Options) -> u8 {
-  claim if succeeds {
-    any save_sheets(given, loading, _) returned _ {
-      io.printed() == listing.of_plan(given, loading)
-        and result
-          == if has_flagged_part(loading) or has_shelf_over_a_limit(loading) { 1 } else { 0 }
-    }
-  }
-
-  // There's no verdict unless a shelf was looked at.
-  claim if succeeds { folder.save_sheet returned _ }
-
-  // It's the named plan that's parsed, and the named folder that's cleared.
+  // It's the named plan that's parsed.
   claim before plan.parse(bytes) {
     any read_source(path) returned source {
       path == options.plan_file.path() and bytes == source.bytes
     }
   }
 
-  claim before folder.prepare(out, _) { out == options.out.path() }
-
-  // It's the plan's own file that the clearing has to spare.
-  claim before folder.prepare(_, spared) {
-    any read_source(_) returned source { spared == source.file }
+  // The sheets are worked out once, from the right plan, and it's those that are saved.
+  claim sheets.for_plan.calls.size <= 1
+  claim before sheets.for_plan(given, loading) { is_plan_to_load(options, given, loading) }
+  claim before save_sheets(_, drawn, saved) {
+    any sheets.for_plan(_, loading) returned plan_sheets {
+      drawn == loading and saved == plan_sheets
+    }
   }
 
+  // It's the named folder that's cleared, and the plan's own file that the clearing has to spare.
   claim before save_files(asked, input, _, _) {
     asked == options and any read_source(_) returned source { input == source }
   }
 
+  claim before folder.prepare(out, _) { out == options.out.path() }
+  claim before folder.prepare(_, spared) {
+    any read_source(_) returned source { spared == source.file }
+  }
+
   // A run that can't save every sheet prints no list.
-  claim before save_sheets(given, loading, _) { is_plan_to_load(options, given, loading) }
   claim before io.with_stdout(_) { save_sheets returned _ }
   claim never uses Stdout except [io.with_stdout]
+
+  // There's no verdict unless a shelf was looked at, and the whole list was printed.
+  claim if succeeds { folder.save_sheet returned _ }
   claim if succeeds { io.with_stdout never failed }
+
+  // The list and the exit code are those of the plan that was drawn.
+  claim if succeeds {
+    any sheets.for_plan(given, loading) returned _ {
+      io.printed() == listing.of_plan(given, loading) and result == due_exit_code(loading)
+    }
+  }
 
   source = read_source(options.plan_file.path()) catch e { fail Failure.bad_input("{e}") }
   given = plan.parse(source.bytes) catch e { fail Failure.bad_input(e.message) }
   loading = if options.new_file is none { copy given } else { rearrange.whole_plan(given) }
-  outcome = save_files(options, source, given, loading)
-  prove (outcome.flagged > 0) == has_flagged_part(loading)
-  summary = report.summary(outcome.flagged, outcome.shelves_over)
-  io.with_stdout(add => add(outcome.text + summary)) catch e {
+  plan_sheets = sheets.for_plan(given, loading)
+  save_files(options, source, loading, plan_sheets)
+
+  findings = Verdict.of(loading)
+  list = report.for_plan(given, loading, plan_sheets, findings)
+  io.with_stdout(add => add(list)) catch e {
     fail Failure.write_failed("the list is incomplete: {e.text()}")
   }
 
-  if outcome.flagged > 0 or outcome.shelves_over > 0 { 1 } else { 0 }
+  findings.exit_code()
 }
 
 fn report_error(exit_code: u8, message: Str) -> u8 {
@@ -274,14 +232,14 @@ fn report_error(exit_code: u8, message: Str) -> u8 {
 
 fn main() -> u8 {
   claim cli.read<Options> called
-  claim before run(given) {
-    any cli.read<Options>(_) returned options { given == options }
+  claim before run(options) {
+    any cli.read<Options>(_) returned asked { options == asked }
   }
 
   // Once the command line is accepted, 0 and 1 are verdicts on the plan, and never mean a failure.
   claim if cli.read<Options> returned _ { run.calls.size == 1 }
   claim if run returned _ {
-    any run(_) returned verdict { result == verdict }
+    any run(_) returned exit_code { result == exit_code }
   }
 
   claim if run failed _ { result == 2 or result == 3 }

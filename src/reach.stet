@@ -29,6 +29,12 @@ pub spec fn count_flagged(carts: [Cart], band: Band) -> Int {
   carts.sum(cart => cart.parts.count(part => must_be_flagged(part, cart, band)))
 }
 
+pub spec fn has_flagged_part(carts: [Cart], band: Band) -> Bool {
+  any cart in carts {
+    any part in cart.parts { must_be_flagged(part, cart, band) }
+  }
+}
+
 pub fn is_unsafe(grams: Grams, zone: Zone) -> Bool {
   grams > heavy_above_grams and zone is not :safe
 }

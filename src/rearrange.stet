@@ -11,6 +11,11 @@ pub spec fn differs_only_in_shelves(given: Cart, cart: Cart) -> Bool {
     and every index, part in cart.parts { part == Part { ..given.parts[index], shelf: part.shelf } }
 }
 
+pub spec fn has_same_parts(given: Plan, loading: Plan) -> Bool {
+  loading.carts.size == given.carts.size
+    and every at, cart in loading.carts { differs_only_in_shelves(given.carts[at], cart) }
+}
+
 // A part that has moved isn't flagged, and its new shelf is within its limits.
 spec fn is_no_worse(given: Cart, cart: Cart, band: Band) -> Bool {
   every index, part in cart.parts {

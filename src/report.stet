@@ -3,10 +3,11 @@ import printf
 import ./capacity { Load }
 import ./folder
 import ./listing
-import ./plan { Band, Cart, Entry, Part }
+import ./plan { Band, Cart, Entry, Part, Plan }
 import ./reach { must_be_flagged }
 import ./rearrange { destination }
 import ./sheets { Sheet, Tile }
+import ./verdict { Verdict }
 
 pub fn describe_part(part: Part) -> Text {
   "pick {part.pick}: {printf.replace_control_chars(part.name)}, {part.grams.with_commas()} g"
@@ -56,6 +57,21 @@ pub fn advice(tile: Tile, cart: Cart, band: Band) -> Text {
   "Move to shelf {shelves.join(" or ")}."
 }
 
+// `given` is the plan before any rearranging.
+pub fn for_plan(given: Plan, loading: Plan, plan_sheets: [List<Sheet>], findings: Verdict) -> Text {
+  proved require sheets.show_plan(plan_sheets, loading) and findings.is_of(loading)
+  claim result == listing.of_plan(given, loading)
+
+  var text = ""
+  for at, cart in loading.carts {
+    invariant text == listing.of_carts(given.carts, loading.carts[..at], loading.band)
+
+    text.add(for_cart(at + 1, given.carts[at], cart, loading.band, plan_sheets[at]))
+  }
+
+  text + summary(findings.flagged_parts, findings.shelves_over)
+}
+
 // `given` is the cart before any rearranging.
 pub fn for_cart(
   cart_number: Int,
@@ -64,8 +80,7 @@ pub fn for_cart(
   band: Band,
   cart_sheets: [Sheet],
 ) -> Text {
-  proved require cart_sheets.size == cart.shelves_mm.size
-  proved require every at, sheet in cart_sheets { sheet.shows(cart, band, at + 1) }
+  proved require sheets.show_cart(cart_sheets, cart, band)
   claim result == listing.of_cart(cart_number, given, cart, band)
 
   var text = "Cart {printf.replace_control_chars(cart.name)}\n" + moves(given, cart)
@@ -161,7 +176,7 @@ proof fn flags_pick_out_entries(tiles: [Tile], entries: [Entry], cart: Cart, ban
   }
 }
 
-pub fn summary(flagged: Int, shelves_over: Int) -> Text {
+fn summary(flagged: Int, shelves_over: Int) -> Text {
   claim result == listing.total(flagged) + listing.total_over(shelves_over)
 
   rule = "over {reach.heavy_above_grams.with_commas()} g outside the waist-to-shoulder band"

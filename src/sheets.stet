@@ -1,6 +1,6 @@
 // What each shelf's sheet shows. The picture and the printed list both come from this.
 import ./capacity { Load }
-import ./plan { Band, Cart, Entry, Millimeters, Part }
+import ./plan { Band, Cart, Entry, Millimeters, Part, Plan }
 import ./ramp { PickOrder, Step }
 import ./reach { Zone, must_flag, must_be_flagged }
 import ./rearrange { destination }
@@ -49,6 +49,31 @@ pub spec fn Sheet.shows(self, cart: Cart, band: Band, shelf: Int) -> Bool {
 spec fn ends_are_kept(cart: Cart, pick: Int, step: Int) -> Bool {
   if cart.parts.all(part => pick <= part.pick) { return step == 0 }
   step == ramp.last_step or cart.parts.any(part => pick < part.pick)
+}
+
+// There's a list for each cart, with a sheet that shows each of its shelves.
+pub spec fn show_plan(plan_sheets: [List<Sheet>], loading: Plan) -> Bool {
+  plan_sheets.size == loading.carts.size
+    and every at, cart in loading.carts { show_cart(plan_sheets[at], cart, loading.band) }
+}
+
+pub spec fn show_cart(cart_sheets: [Sheet], cart: Cart, band: Band) -> Bool {
+  cart_sheets.size == cart.shelves_mm.size
+    and every at, sheet in cart_sheets { sheet.shows(cart, band, at + 1) }
+}
+
+// Returns each cart's sheets. `given` is the plan before any rearranging.
+pub fn for_plan(given: Plan, loading: Plan) -> List<List<Sheet>> {
+  proved require rearrange.has_same_parts(given, loading)
+  claim show_plan(result, loading)
+  claim every at, cart in loading.carts {
+    result[at] == for_cart(cart, loading.band, given.carts[at])
+  }
+
+  List.filled_by(
+    loading.carts.size,
+    at => for_cart(loading.carts[at], loading.band, given.carts[at]),
+  )
 }
 
 // Returns a sheet for every shelf, even an empty one. `given` is the cart before any rearranging.
