@@ -1,15 +1,16 @@
 // cart-sheets [--rearrange NEW] PLAN FOLDER
 import cli
 import io
-import system
+import ./failure { Failure }
 import ./folder
 import ./listing
 import ./new_plan
-import ./picture
 import ./plan { Plan }
+import ./plan_file { read_source }
 import ./rearrange
 import ./report
-import ./sheets { Sheet }
+import ./saving { save_files, save_sheets }
+import ./sheets
 import ./verdict { Verdict, due_exit_code }
 
 // Nothing is printed but the list, or the help.
@@ -45,118 +46,6 @@ Options is cli.Cli {
   plan_file as "PLAN", out as "FOLDER", new_file as "--rearrange NEW"
 }
 
-// Each case holds the message for the user.
-type Failure = bad_input(Text) | write_failed(Text)
-
-// `file` identifies the file that the bytes came from. A pipe has none.
-data Source { bytes: List<u8>, file: io.Stat? }
-
-fn read_source(path: Path?) -> Source {
-  if path is some(named) {
-    return Source { bytes: io.reader(named).read_all(), file: io.stat(named) }
-  }
-
-  redirected = io.open_stdin() else return Source { bytes: io.read_stdin(), file: none }
-  Source { bytes: redirected.read_all(), file: redirected.stat() }
-}
-
-// The sheets of the cart's shelves 1 to `last` have all been saved.
-spec fn has_saved(cart_number: Int, last: Int) -> Bool {
-  every shelf in 1..=last {
-    any folder.save_sheet(_, number, saved_shelf, _) returned _ {
-      number == cart_number and saved_shelf == shelf
-    }
-  }
-}
-
-fn save_sheets(out: Path, loading: Plan, plan_sheets: [List<Sheet>]) {
-  proved require sheets.show_plan(plan_sheets, loading)
-
-  // Each file gets the picture of its own cart's own shelf.
-  claim before folder.save_sheet(_, number, shelf, ppm) {
-    loading.carts.get(number - 1) is some(cart)
-      and plan_sheets.get(number - 1) is some(cart_sheets)
-      and cart_sheets.get(shelf - 1) is some(sheet)
-      and ppm == picture.draw(cart, loading.band, sheet).to_ppm()
-  }
-
-  claim if succeeds {
-    every at, cart in loading.carts { has_saved(at + 1, cart.shelves_mm.size) }
-  }
-
-  for at, cart in loading.carts {
-    invariant every earlier in 0..at {
-      has_saved(earlier + 1, loading.carts[earlier].shelves_mm.size)
-    }
-
-    for done, sheet in plan_sheets[at] {
-      // Saving this cart's sheets doesn't undo the earlier carts'.
-      invariant every earlier in 0..at {
-        has_saved(earlier + 1, loading.carts[earlier].shelves_mm.size)
-      }
-
-      invariant has_saved(at + 1, done)
-
-      folder.save_sheet(out, at + 1, sheet.shelf, picture.draw(cart, loading.band, sheet).to_ppm())
-    }
-  }
-}
-
-// NEW has been found to be neither the plan's own file nor one of the folder's sheets.
-spec fn was_checked(options: Options, source: Source) -> Bool {
-  if options.new_file is some(file) {
-    any new_plan.check_place(path, plan_file, out) returned _ {
-      path == file.path() and plan_file == source.file and out == options.out.path()
-    }
-  }
-}
-
-// NEW comes between the old sheets and the new, so that no sheet shows a move that NEW lacks.
-fn save_files(options: Options, source: Source, loading: Plan, plan_sheets: [List<Sheet>]) {
-  proved require sheets.show_plan(plan_sheets, loading)
-  claim before folder.prepare(_, _) { was_checked(options, source) }
-  claim before new_plan.save(path, _, _) { options.new_file is some(file) and path == file.path() }
-
-  // NEW has been saved with the very plan that's drawn and listed.
-  claim before save_sheets(_, drawn, _) {
-    options.new_file is none or any new_plan.save(_, _, saved) returned _ { saved == drawn }
-  }
-
-  out = options.out.path()
-  if options.new_file is some(file) { check_new_file(file.path(), source, out) }
-  _lock = folder.prepare(out, source.file) catch e {
-    fail match e {
-      folder.HoldsPlan(_) => Failure.bad_input("the plan has a sheet's name, and would be replaced")
-      io.Error(cause) => sheets_not_saved(cause)
-    }
-  }
-
-  if options.new_file is some(file) {
-    // A link may lead somewhere else, now that the folder is made and cleared.
-    check_new_file(file.path(), source, out)
-    new_plan.save(file.path(), source.bytes, loading) catch cause { fail plan_not_saved(cause) }
-  }
-
-  save_sheets(out, loading, plan_sheets) catch cause { fail sheets_not_saved(cause) }
-}
-
-fn check_new_file(path: Path, source: Source, out: Path) {
-  new_plan.check_place(path, source.file, out) catch e {
-    fail match e {
-      new_plan.Clash(clash) => Failure.bad_input(clash.message)
-      io.Error(cause) => plan_not_saved(cause)
-    }
-  }
-}
-
-fn plan_not_saved(cause: io.Error) -> Failure {
-  :write_failed("the rearranged plan wasn't saved: {cause}")
-}
-
-fn sheets_not_saved(cause: io.Error) -> Failure {
-  :write_failed("not all sheets were saved: {cause}")
-}
-
 // It's the plan that was parsed, and it's been rearranged just if that was asked for.
 spec fn is_plan_to_load(options: Options, given: Plan, loading: Plan) -> Bool {
   (any plan.parse(_) returned parsed { given == parsed })
@@ -186,9 +75,12 @@ fn run(options: Options) -> u8 {
     }
   }
 
-  // It's the named folder that's cleared, and the plan's own file that the clearing has to spare.
-  claim before save_files(asked, input, _, _) {
-    asked == options and any read_source(_) returned source { input == source }
+  // It's the named folder that's cleared, and the named NEW that's saved. The file that both have
+  // to spare is the plan's own.
+  claim before save_files(out, new_file, input, _, _) {
+    out == options.out.path()
+      and new_file == options.new_file?.path()
+      and any read_source(_) returned source { input == source }
   }
 
   claim before folder.prepare(out, _) { out == options.out.path() }
@@ -215,7 +107,7 @@ fn run(options: Options) -> u8 {
   given = plan.parse(source.bytes) catch e { fail Failure.bad_input(e.message) }
   loading = if options.new_file is none { copy given } else { rearrange.whole_plan(given) }
   plan_sheets = sheets.for_plan(given, loading)
-  save_files(options, source, loading, plan_sheets)
+  save_files(options.out.path(), options.new_file?.path(), source, loading, plan_sheets)
 
   findings = Verdict.of(loading)
   list = report.for_plan(given, loading, plan_sheets, findings)
@@ -224,10 +116,6 @@ fn run(options: Options) -> u8 {
   }
 
   findings.exit_code()
-}
-
-fn report_error(exit_code: u8, message: Str) -> u8 {
-  io.report(exit_code, "cart-sheets: {system.unquoted_line(message)}")
 }
 
 fn main() -> u8 {
@@ -245,10 +133,5 @@ fn main() -> u8 {
   claim if run failed _ { result == 2 or result == 3 }
 
   options = cli.read<Options>("cart-sheets") catch e { return cli.report(e) }
-  run(options) catch failure {
-    match failure {
-      :bad_input(message) => report_error(2, message)
-      :write_failed(message) => report_error(3, message)
-    }
-  }
+  run(options) catch e { e.report() }
 }

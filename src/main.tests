@@ -4,6 +4,7 @@ import json
 import server/scenarios {
   CommandResult, check_concurrent, main_host, read_file, read_file_bytes, run_command, write_file,
 }
+import ./picture
 
 const unsafe_plan: Str = embed "../test/plans/one-hub.json"
 const safe_plan = unsafe_plan.replace(`"shelf": 1`, `"shelf": 2`)
