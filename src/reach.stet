@@ -16,9 +16,13 @@ pub fn zone(band: Band, height: Millimeters) -> Zone {
   if height < band.waist_mm { :low } else if height > band.shoulder_mm { :high } else { :safe }
 }
 
-// The rule in SPEC.md's words. It shares nothing with the code that it checks.
+// The rules in SPEC.md's words. They share nothing with the code that they check.
+pub spec fn is_within_band(height: Int, band: Band) -> Bool {
+  band.waist_mm <= height <= band.shoulder_mm
+}
+
 pub spec fn must_flag(grams: Int, height: Int, band: Band) -> Bool {
-  grams > 5000 and not band.waist_mm <= height <= band.shoulder_mm
+  grams > 5000 and not is_within_band(height, band)
 }
 
 pub spec fn must_be_flagged(part: Part, cart: Cart, band: Band) -> Bool {

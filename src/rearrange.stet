@@ -1,7 +1,7 @@
 // Moves each cart's flagged parts into the band, as far as its limits and fixed parts allow.
 import ./capacity { Load, gram_limit, is_within_limits, part_limit }
 import ./plan { Band, Cart, Grams, Part, Plan }
-import ./reach { must_flag, must_be_flagged }
+import ./reach { is_within_band, must_flag, must_be_flagged }
 
 // Nothing has changed but which of the cart's shelves its parts are on.
 pub spec fn differs_only_in_shelves(given: Cart, cart: Cart) -> Bool {
@@ -74,7 +74,7 @@ pub fn as_advised(given: Cart, band: Band) -> Cart {
   claim every part in result.parts {
     if must_be_flagged(part, result, band) and not part.fixed {
       every at, height in result.shelves_mm {
-        if band.waist_mm <= height <= band.shoulder_mm { not capacity.fits(part, result, at + 1) }
+        if is_within_band(height, band) { not capacity.fits(part, result, at + 1) }
       }
     }
   }
@@ -91,7 +91,7 @@ pub fn as_advised(given: Cart, band: Band) -> Cart {
         or layout.band_is_too_full(given.parts[earlier].grams, given, band)
     }
 
-    layout.send(index, given, band)
+    _ = layout.move_into_band(index, given, band)
   }
 
   layout.applied_to(given)
@@ -147,7 +147,7 @@ spec fn Layout.keeps_fixed_parts(self, cart: Cart) -> Bool {
 
 spec fn Layout.band_is_too_full(self, grams: Grams, cart: Cart, band: Band) -> Bool {
   every at, load in @loads {
-    if cart.shelves_mm.get(at) is some(height) and band.waist_mm <= height <= band.shoulder_mm {
+    if cart.shelves_mm.get(at) is some(height) and is_within_band(height, band) {
       (load.max_grams is some(limit) and load.grams + grams > limit)
         or (load.max_parts is some(limit) and load.parts + 1 > limit)
     }
@@ -230,21 +230,28 @@ fn Layout.move(edit self, index: Int, to: Int) {
   @spots[index].shelf = to
 }
 
-// Moves a part from outside the band to the nearest shelf within it that has room, if any has.
-fn Layout.send(edit self, heavy: Int, cart: Cart, band: Band) {
-  proved require @is_of(cart) and @is_no_worse(cart, band, none)
-  proved require is_movable(heavy, cart) and must_be_flagged(cart.parts[heavy], cart, band)
-  proved require @spots[heavy].shelf == cart.parts[heavy].shelf
+// Moves a part to the nearest shelf in the band that has room. Returns false if none has.
+fn Layout.move_into_band(edit self, heavy: Int, cart: Cart, band: Band) -> Bool {
+  proved require @is_of(cart) and @is_no_worse(cart, band, none) and is_movable(heavy, cart)
   claim @is_of(cart) and @is_no_worse(cart, band, none)
   claim every index, spot in @spots { index == heavy or spot == (old self).spots[index] }
-  claim @spots[heavy].shelf != cart.parts[heavy].shelf
-    or @band_is_too_full(cart.parts[heavy].grams, cart, band)
-  claim every grams: Grams {
-    if (old self).band_is_too_full(grams, cart, band) { @band_is_too_full(grams, cart, band) }
+  claim if result {
+    is_within_band(cart.shelves_mm[@spots[heavy].shelf - 1], band)
+  } else {
+    self == old self and @band_is_too_full(cart.parts[heavy].grams, cart, band)
+  }
+
+  // A part that comes from outside the band makes no room within it.
+  claim if not is_within_band(cart.shelves_mm[(old self).spots[heavy].shelf - 1], band) {
+    every grams: Grams {
+      if (old self).band_is_too_full(grams, cart, band) { @band_is_too_full(grams, cart, band) }
+    }
   }
 
   targets = nearest_first(cart, @spots[heavy].shelf, band, in_band: true)
-  if @first_with_room(targets, heavy) is some(shelf) { @move(heavy, shelf) }
+  shelf = @first_with_room(targets, heavy) else return false
+  @move(heavy, shelf)
+  true
 }
 
 fn Layout.take_turn(edit self, heavy: Int, cart: Cart, band: Band) {
@@ -252,10 +259,9 @@ fn Layout.take_turn(edit self, heavy: Int, cart: Cart, band: Band) {
   proved require @keeps_fixed_parts(cart) and is_movable(heavy, cart)
   claim @is_of(cart) and @is_no_worse(cart, band, none) and @keeps_fixed_parts(cart)
 
-  targets = nearest_first(cart, @spots[heavy].shelf, band, in_band: true)
-  if @first_with_room(targets, heavy) is some(shelf) { return @move(heavy, shelf) }
+  if @move_into_band(heavy, cart, band) { return }
 
-  for shelf in targets {
+  for shelf in nearest_first(cart, @spots[heavy].shelf, band, in_band: true) {
     // The part moves first, so that those that give way can use the room that it leaves.
     var trial = self
     trial.move(heavy, shelf)
@@ -304,12 +310,11 @@ fn Layout.lightest_that_is_enough(self, shelf: Int, parts: [Int]) -> Int? {
 // Returns the shelves within the band, or those outside it. Ties go to the lower number.
 fn nearest_first(cart: Cart, from: Int, band: Band, in_band: Bool) -> List<Int> {
   claim every shelf in result {
-    cart.shelves_mm.get(shelf - 1) is some(height)
-      and (band.waist_mm <= height <= band.shoulder_mm) == in_band
+    cart.shelves_mm.get(shelf - 1) is some(height) and is_within_band(height, band) == in_band
   }
 
   claim every at, height in cart.shelves_mm {
-    if (band.waist_mm <= height <= band.shoulder_mm) == in_band { result.has(at + 1) }
+    if is_within_band(height, band) == in_band { result.has(at + 1) }
   }
 
   heights = cart.shelves_mm
