@@ -1,11 +1,12 @@
 // What the printed list has to say, byte for byte, worked out straight from the plan. It's only for
 // claims, and shares no code with the sheets or with report.stet, which it checks. Where a part is
-// sent comes from `rearrange.as_advised`, which has claims of its own.
+// sent comes from `advice.destinations`, which has claims of its own.
 import printf
+import ./advice { destination }
 import ./capacity { count_on, count_over_a_limit, gram_limit, grams_on, part_limit }
-import ./plan { Band, Cart, Entry, Part, Plan }
+import ./plan { Band, Cart, Entry, Part, Plan, differs_only_in_shelves }
 import ./reach { count_flagged, must_be_flagged }
-import ./rearrange { destination, differs_only_in_shelves, keeps_fixed_parts }
+import ./rearrange { keeps_fixed_parts }
 
 // `given` is the plan as it was read, and `loading` is the same plan after any rearranging.
 pub spec fn of_plan(given: Plan, loading: Plan) -> [u8] {
@@ -123,11 +124,11 @@ pub spec fn flag_lines(entries: [Entry], cart: Cart, band: Band) -> [u8] {
     + "    FLAGGED pick {part.pick}: {printf.replace_control_chars(part.name)}, ".bytes
     + decimal_with_commas(part.grams)
     + " g. ".bytes
-    + advice(part, destination(index, cart, band), cart, band)
+    + advice_on(part, destination(index, cart, band), cart, band)
     + "\n".bytes
 }
 
-pub spec fn advice(part: Part, sent_to: Int?, cart: Cart, band: Band) -> [u8] {
+pub spec fn advice_on(part: Part, sent_to: Int?, cart: Cart, band: Band) -> [u8] {
   if part.fixed { return "Fixed to this shelf.".bytes }
   if not cart.shelves_mm.any(height => band.waist_mm <= height <= band.shoulder_mm) {
     return "No shelf of this cart is within the band.".bytes

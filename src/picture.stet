@@ -1,5 +1,6 @@
 // Lays out and draws a whole sheet.
 import shading { Rgb, white }
+import ./advice
 import ./canvas { Canvas, Rect }
 import ./deck
 import ./lettering { write }
@@ -103,10 +104,11 @@ fn draw_legend(edit canvas: Canvas, cart: Cart, area: Rect) {
 // The sheet lists its own flagged parts, so that it can be used without the printed list. Those
 // with the same advice go together under it.
 fn flag_lines(cart: Cart, band: Band, sheet: Sheet) -> List<Text> {
-  groups = sheet.flagged_tiles().group_by(tile => report.advice(tile, cart, band))
+  groups =
+    sheet.flagged_tiles().group_by(tile => advice.sentence(tile.part, tile.sent_to, cart, band))
   var lines = List<Text>()
-  for advice, tiles in groups {
-    lines.push("Too heavy for this height. {advice}")
+  for sentence, tiles in groups {
+    lines.push("Too heavy for this height. {sentence}")
     for tile in tiles { lines.push("- {report.describe_part(tile.part)}") }
   }
 

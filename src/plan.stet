@@ -31,6 +31,8 @@ pub Cart is Json { null_is_none = false }
 // Why a plan was refused, and where.
 pub data Invalid { message: Text }
 
+pub fn Cart.has_limits(self) -> Bool { @max_grams is not none or @max_parts is not none }
+
 pub spec fn Cart.has_a_shelf_for_every_part(self) -> Bool {
   every part in @parts { 1 <= part.shelf <= @shelves_mm.size }
 }
@@ -47,6 +49,19 @@ pub spec fn Plan.is_sound(self) -> Bool {
       and cart.has_a_shelf_for_every_part()
       and cart.has_limits_that_match_its_shelves()
   }
+}
+
+// Nothing has changed but which of the cart's shelves its parts are on.
+pub spec fn differs_only_in_shelves(given: Cart, cart: Cart) -> Bool {
+  cart == Cart { ..given, parts: cart.parts }
+    and cart.has_a_shelf_for_every_part()
+    and cart.parts.size == given.parts.size
+    and every index, part in cart.parts { part == Part { ..given.parts[index], shelf: part.shelf } }
+}
+
+pub spec fn has_same_parts(given: Plan, loading: Plan) -> Bool {
+  loading.carts.size == given.carts.size
+    and every at, cart in loading.carts { differs_only_in_shelves(given.carts[at], cart) }
 }
 
 // A part with its index in the cart, which is all that tells it from an identical one.

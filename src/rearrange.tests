@@ -1,5 +1,5 @@
 import random
-import ./plan { Part }
+import ./plan { Grams, Part }
 import ./report
 import ./sheets
 

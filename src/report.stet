@@ -1,11 +1,11 @@
 // The printed list of shelves and flagged parts.
 import printf
+import ./advice { destination }
 import ./capacity { Load }
 import ./folder
 import ./listing
 import ./plan { Band, Cart, Entry, Part, Plan }
 import ./reach { must_be_flagged }
-import ./rearrange { destination }
 import ./sheets { Sheet, Tile }
 import ./verdict { Verdict }
 
@@ -29,32 +29,6 @@ pub fn describe_excess(load: Load) -> List<Text> {
   }
 
   sentences
-}
-
-// Says where on this cart a flagged part should go, or why it can't.
-pub fn advice(tile: Tile, cart: Cart, band: Band) -> Text {
-  claim result == listing.advice(tile.part, tile.sent_to, cart, band)
-  claim if tile.part.fixed { not result.starts_with("Move") }
-
-  if tile.part.fixed { return "Fixed to this shelf." }
-  if not cart.shelves_mm.any(height => reach.zone(band, height) is :safe) {
-    return "No shelf of this cart is within the band."
-  }
-
-  if cart.max_grams is not none or cart.max_parts is not none {
-    shelf = tile.sent_to else return "No shelf within the band has room."
-    return "Move to shelf {shelf}."
-  }
-
-  var shelves = List<Text>()
-  for at, height in cart.shelves_mm {
-    invariant shelves.join(" or ") == listing.shelves_in_band(cart, band, at)
-    invariant shelves.is_empty() == listing.shelves_in_band(cart, band, at).is_empty()
-
-    if reach.zone(band, height) is :safe { shelves.push("{at + 1}") }
-  }
-
-  "Move to shelf {shelves.join(" or ")}."
 }
 
 // `given` is the plan before any rearranging.
@@ -114,7 +88,9 @@ pub fn for_cart(
     for done, tile in tiles {
       invariant text == above.bytes + listing.flag_lines(entries[..done], cart, band)
 
-      text.add("    FLAGGED {describe_part(tile.part)}. {advice(tile, cart, band)}\n")
+      text.add(
+        "    FLAGGED {describe_part(tile.part)}. {advice.sentence(tile.part, tile.sent_to, cart, band)}\n"
+      )
     }
   }
 
@@ -183,28 +159,6 @@ fn summary(flagged: Int, shelves_over: Int) -> Text {
   parts = if flagged == 0 { "No part" } else { flagged.with_noun("part", "parts") }
   if shelves_over == 0 { return "{parts} {rule}.\n" }
   "{parts} {rule}.\n{shelves_over.with_noun("shelf", "shelves")} over a limit.\n"
-}
-
-test "the advice names every shelf within the band, or says that there's none" {
-  band = Band { waist_mm: 900, shoulder_mm: 1400 }
-  hub = Part { name: "Hub", grams: 6000, shelf: 2, pick: 1 }
-  cart = Cart { name: "A", shelves_mm: [1400, 300, 900], parts: [hub] }
-  expect advice(sheets.for_cart(cart, band)[1].tiles[0], cart, band) == "Move to shelf 1 or 3."
-
-  outside = Cart { ..cart, shelves_mm: [899, 1401] }
-  limited = Cart { ..outside, max_parts: [9, 9] }
-  for given in [outside, limited] {
-    expect advice(sheets.for_cart(given, band)[1].tiles[0], given, band)
-      == "No shelf of this cart is within the band."
-  }
-}
-
-test "a fixed part gets no advice to move, whatever room there is in the band" {
-  band = Band { waist_mm: 900, shoulder_mm: 1400 }
-  hub = Part { name: "Hub", grams: 6000, shelf: 1, pick: 1, fixed: true }
-  (height, room) = each((1000, 1), (1000, 0), (1401, 1))
-  cart = Cart { name: "A", shelves_mm: [300, height], max_parts: [1, room], parts: [hub] }
-  expect advice(sheets.for_cart(cart, band)[0].tiles[0], cart, band) == "Fixed to this shelf."
 }
 
 test "a shelf's total is exact, even if it's too large for an Int" {

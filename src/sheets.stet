@@ -1,12 +1,12 @@
 // What each shelf's sheet shows. The picture and the printed list both come from this.
+import ./advice { destination }
 import ./capacity { Load }
 import ./plan { Band, Cart, Entry, Millimeters, Part, Plan }
 import ./ramp { PickOrder, Step }
 import ./reach { Zone, must_flag, must_be_flagged }
-import ./rearrange { destination }
 
 // One part as it's drawn. `moved_from` is its old shelf, if rearranging has moved it. `sent_to` is
-// the shelf in the band where room is kept for it, if it's flagged and there is one.
+// the shelf that the advice sends it to, which it only does on a cart that has limits.
 pub data Tile { part: Part, step: Step, is_flagged: Bool, moved_from: Int?, sent_to: Int? }
 
 // `shelf` counts from 1, and `tiles` are in pick order.
@@ -64,7 +64,7 @@ pub spec fn show_cart(cart_sheets: [Sheet], cart: Cart, band: Band) -> Bool {
 
 // Returns each cart's sheets. `given` is the plan before any rearranging.
 pub fn for_plan(given: Plan, loading: Plan) -> List<List<Sheet>> {
-  proved require rearrange.has_same_parts(given, loading)
+  proved require plan.has_same_parts(given, loading)
   claim show_plan(result, loading)
   claim every at, cart in loading.carts {
     result[at] == for_cart(cart, loading.band, given.carts[at])
@@ -130,9 +130,9 @@ pub fn for_cart(cart: Cart, band: Band, given: read Cart? = none) -> List<Sheet>
   }
 
   loads = capacity.loads_of(cart)
-  advised = rearrange.as_advised(cart, band)
+  sent_to = advice.destinations(cart, band)
   cart_sheets = List.filled_by(loads.size, at => {
-    for_shelf(given else cart, cart, advised, band, order, at + 1, loads[at])
+    for_shelf(given else cart, cart, sent_to, band, order, at + 1, loads[at])
   })
 
   proof flags_add_up(cart, band, cart_sheets)
@@ -167,7 +167,7 @@ pub fn pick_order(cart: Cart) -> PickOrder {
 fn for_shelf(
   given: Cart,
   cart: Cart,
-  advised: Cart,
+  sent_to: [Int?],
   band: Band,
   order: PickOrder,
   shelf: Int,
@@ -175,7 +175,7 @@ fn for_shelf(
 ) -> Sheet {
   require 1 <= shelf <= cart.shelves_mm.size
   proved require given.parts.size == cart.parts.size and load.is_of(cart, shelf)
-  proved require cart.has_a_shelf_for_every_part() and advised == rearrange.as_advised(cart, band)
+  proved require cart.has_a_shelf_for_every_part() and sent_to == advice.destinations(cart, band)
   proved require every part in cart.parts { order.picks.has(part.pick) }
   claim every tile in result.tiles {
     order.picks.has(tile.part.pick) and tile.step == order.step(tile.part.pick)
@@ -195,13 +195,12 @@ fn for_shelf(
   entries = entries_on(cart, shelf)
   tiles = entries.map(entry => {
     from = given.parts[entry.index].shelf
-    to = advised.parts[entry.index].shelf
     Tile {
       part: entry.part,
       step: order.step(entry.part.pick),
       is_flagged: reach.is_unsafe(entry.part.grams, zone),
       moved_from: if from != shelf { from } else { none },
-      sent_to: if to != shelf { to } else { none },
+      sent_to: sent_to[entry.index],
     }
   })
 
