@@ -57,8 +57,8 @@ fn draw_heading(edit canvas: Canvas, cart: Cart, sheet: Sheet) {
 }
 
 fn draw_badge(edit canvas: Canvas, sheet: Sheet, badge: Rect) {
-  flagged = sheet.flagged_parts()
-  to_move = flagged.count(part => not part.fixed)
+  flagged = sheet.flagged_tiles()
+  to_move = flagged.count(tile => not tile.part.fixed)
   var warnings = List<(Text, Rgb)>()
   if to_move > 0 {
     warnings.push(("{to_move} TO MOVE", flag_red))

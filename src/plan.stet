@@ -74,19 +74,15 @@ pub fn Cart.entries(self) -> List<Entry> {
   List.filled_by(@parts.size, index => Entry { index, part: @parts[index] })
 }
 
-// Ties keep the plan's order.
+// A shelf's parts. Ties keep the plan's order.
 pub spec fn Cart.entries_in_pick_order(self, shelf: Int) -> [Entry] {
-  @entries().filter(entry => entry.part.shelf == shelf).sorted_by(entry => entry.part.pick)
-}
-
-pub spec fn Cart.shelf_in_pick_order(self, shelf: Int) -> [Part] {
-  claim is_permutation(result, @parts.filter(part => part.shelf == shelf))
+  claim is_permutation(result.map(entry => entry.part), @parts.filter(part => part.shelf == shelf))
 
   entries = @entries().filter(entry => entry.part.shelf == shelf)
-  sorted = @entries_in_pick_order(shelf)
+  sorted = entries.sorted_by(entry => entry.part.pick)
   proof filters_agree(@entries(), @parts, shelf)
   proof permutation_map(sorted, entries, entry => entry.part)
-  sorted.map(entry => entry.part)
+  sorted
 }
 
 proof fn filters_agree(entries: [Entry], parts: [Part], shelf: Int) {

@@ -1,12 +1,12 @@
 // The printed list of shelves and flagged parts.
 import printf
-import ./advice { destination }
+import ./advice
 import ./capacity { Load }
 import ./folder
 import ./listing
 import ./plan { Band, Cart, Entry, Part, Plan }
 import ./reach { must_be_flagged }
-import ./sheets { Sheet, Tile }
+import ./sheets { Sheet, Tile, show_entries }
 import ./verdict { Verdict }
 
 pub fn describe_part(part: Part) -> Text {
@@ -57,57 +57,20 @@ pub fn for_cart(
   proved require sheets.show_cart(cart_sheets, cart, band)
   claim result == listing.of_cart(cart_number, given, cart, band)
 
-  var text = "Cart {printf.replace_control_chars(cart.name)}\n" + moves(given, cart)
-  spec heading = text
+  heading = "Cart {printf.replace_control_chars(cart.name)}\n" + move_lines(given, cart)
+  var shelves = ""
   for at, sheet in cart_sheets {
-    invariant text == heading.bytes + listing.of_shelves(cart_number, cart, band, at)
+    invariant shelves == listing.of_shelves(cart_number, cart, band, at)
 
-    prove sheet.shows(cart, band, at + 1)
-    prove sheet.zone.label == listing.zone(sheet.height, band)
-    prove sheet.tiles.size == cart.parts.count(part => part.shelf == at + 1)
-    text.add("  Shelf {sheet.shelf} ({describe_place(sheet)}): ")
-    text.add("{sheet.tiles.size.with_noun("part", "parts")}, ")
-    text.add("{folder.sheet_name(cart_number, sheet.shelf)}\n")
-    prove text
-      == heading.bytes
-        + listing.of_shelves(cart_number, cart, band, at)
-        + listing.shelf_line(cart_number, cart, band, at + 1)
-    text.add(limit_lines(sheet.load))
-    spec above = text
-    prove above
-      == heading.bytes
-        + listing.of_shelves(cart_number, cart, band, at)
-        + listing.shelf_line(cart_number, cart, band, at + 1)
-        + listing.limit_lines(cart, at + 1)
-    tiles = sheet.flagged_tiles()
-    spec entries = listing.flagged_on(cart, band, at + 1)
-    prove are_tiles_of(tiles, entries, cart, band) by {
-      flags_pick_out_entries(sheet.tiles, cart.entries_in_pick_order(at + 1), cart, band)
-    }
-
-    for done, tile in tiles {
-      invariant text == above.bytes + listing.flag_lines(entries[..done], cart, band)
-
-      text.add(
-        "    FLAGGED {describe_part(tile.part)}. {advice.sentence(tile.part, tile.sent_to, cart, band)}\n"
-      )
-    }
+    shelves.add(shelf_line(cart_number, sheet))
+    shelves.add(limit_lines(sheet.load))
+    shelves.add(flag_lines(sheet, cart, band))
   }
 
-  text
+  heading + shelves
 }
 
-fn limit_lines(load: Load) -> Text {
-  claim every cart: Cart {
-    every shelf: Int {
-      if load.is_of(cart, shelf) { result == listing.limit_lines(cart, shelf) }
-    }
-  }
-
-  describe_excess(load).map(sentence => "    {sentence}\n").join("")
-}
-
-fn moves(given: Cart, cart: Cart) -> Text {
+fn move_lines(given: Cart, cart: Cart) -> Text {
   claim result == listing.move_lines(listing.moved(given, cart), given)
 
   moved = cart.entries()
@@ -131,16 +94,50 @@ fn moves(given: Cart, cart: Cart) -> Text {
   text
 }
 
-spec fn are_tiles_of(tiles: [Tile], entries: [Entry], cart: Cart, band: Band) -> Bool {
-  tiles.size == entries.size and every at, tile in tiles {
-    tile.part == entries[at].part and tile.sent_to == destination(entries[at].index, cart, band)
+fn shelf_line(cart_number: Int, sheet: Sheet) -> Text {
+  claim every cart: Cart {
+    every band: Band {
+      if sheet.shows(cart, band, sheet.shelf) {
+        result == listing.shelf_line(cart_number, cart, band, sheet.shelf)
+      }
+    }
   }
+
+  parts = sheet.tiles.size.with_noun("part", "parts")
+  file = folder.sheet_name(cart_number, sheet.shelf)
+  "  Shelf {sheet.shelf} ({describe_place(sheet)}): {parts}, {file}\n"
+}
+
+fn limit_lines(load: Load) -> Text {
+  claim every cart: Cart {
+    every shelf: Int {
+      if load.is_of(cart, shelf) { result == listing.limit_lines(cart, shelf) }
+    }
+  }
+
+  describe_excess(load).map(sentence => "    {sentence}\n").join("")
+}
+
+fn flag_lines(sheet: Sheet, cart: Cart, band: Band) -> Text {
+  proved require sheet.shows(cart, band, sheet.shelf)
+  claim result == listing.flag_lines(listing.flagged_on(cart, band, sheet.shelf), cart, band)
+
+  spec entries = listing.flagged_on(cart, band, sheet.shelf)
+  proof flags_pick_out_entries(sheet.tiles, cart.entries_in_pick_order(sheet.shelf), cart, band)
+
+  var text = ""
+  for done, Tile { part, sent_to, .. } in sheet.flagged_tiles() {
+    invariant text == listing.flag_lines(entries[..done], cart, band)
+
+    text.add("    FLAGGED {describe_part(part)}. {advice.sentence(part, sent_to, cart, band)}\n")
+  }
+
+  text
 }
 
 proof fn flags_pick_out_entries(tiles: [Tile], entries: [Entry], cart: Cart, band: Band) {
-  require are_tiles_of(tiles, entries, cart, band)
-  require every tile in tiles { tile.is_flagged == must_be_flagged(tile.part, cart, band) }
-  claim are_tiles_of(
+  require show_entries(tiles, entries, cart, band)
+  claim show_entries(
     tiles.filter(tile => tile.is_flagged),
     entries.filter(entry => must_be_flagged(entry.part, cart, band)),
     cart,
@@ -183,8 +180,8 @@ test "each moved part is listed once, in pick order and then the plan's, even if
   given = Cart { name: "A", shelves_mm: [300, 1000, 1600], parts }
   var cart = copy given
   for index in [0, 1, 3, 4] { cart.parts[index].shelf = 2 }
-  expect moves(given, given) == ""
-  expect moves(given, cart).lines() == [
+  expect move_lines(given, given) == ""
+  expect move_lines(given, cart).lines() == [
     "  MOVED pick 2: Cap, 6,000 g, from shelf 1 to shelf 2.",
     "  MOVED pick 7: Hub, 6,000 g, from shelf 3 to shelf 2.",
     "  MOVED pick 7: Hub, 6,000 g, from shelf 1 to shelf 2.",

@@ -9,7 +9,7 @@ test "parts go on their own shelves in pick order, and the unsafe ones are flagg
   result = for_cart(cart, band)
   expect result.map(sheet => sheet.zone) == [:high, :low, :safe]
   expect result.map(sheet => sheet.parts()) == [[cap, hub, hub], [], [axle]]
-  expect result.map(sheet => sheet.flagged_parts()) == [[hub, hub], [], []]
+  expect result.map(sheet => sheet.flagged_tiles().map(tile => tile.part)) == [[hub, hub], [], []]
 }
 
 test "the ramp runs through the whole cart, and doesn't start again on each shelf" {
