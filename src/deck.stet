@@ -1,6 +1,7 @@
 // Draws a shelf from above and in front, with its parts as boxes in pick order.
 import shading { Rgb, Rgba, Vec2, black, smoothstep, transparent, white }
 import ./canvas { Canvas, Rect }
+import ./font
 import ./lettering { write, write_wrapped }
 import ./palette { faint_ink, flag_red, ink, ink_on }
 import ./ramp
@@ -123,7 +124,7 @@ fn tab_of(tile: Tile) -> (Text, Rgb)? {
 }
 
 fn draw_tab(edit canvas: Canvas, text: Str, space: Rect, color: Rgb) {
-  tab = Rect { ..space, width: 2 * lettering.cell_width * (text.size + 2), height: 24 }
+  tab = Rect { ..space, width: 2 * font.cell_width * (text.size + 2), height: 24 }
   canvas.fill(tab, color)
   write(edit canvas, text, tab.strip(5, 18), white, :center)
 }

@@ -1,5 +1,5 @@
 // Reads a saved sheet as a person would: its colors, and the words on it. It shares the font's
-// file with lettering.stet, and none of its code.
+// file with font.stet, and none of its code.
 import ./canvas { Canvas, Rect }
 
 pub data Image { width: Int, height: Int, bytes: List<u8> }
