@@ -66,13 +66,15 @@ fn glyphs_of(char: Char) -> List<u8> {
   plain_form(char) else [other_glyph]
 }
 
+// A letter can do without its accent. Anything else that has one becomes a box, since a stroke
+// through = or × changes its meaning. × is drawn as the letter x, and would pass for a letter.
 pub fn glyphs(text: Str) -> List<u8> {
   var result = List<u8>(), previous = Char(' ')
   for char in text.chars {
     if not is_accent(char) {
       result.extend(glyphs_of(char))
     } else if result.last() is some(base) and (not base.is_letter() or previous == '×') {
-      result[result.size - 1] = other_glyph  // Only a letter can do without its mark.
+      result[result.size - 1] = other_glyph
     }
 
     previous = char

@@ -109,7 +109,7 @@ test "the characters that are common in names are drawn as they're listed" {
   }
 }
 
-test "a listed sign with a mark on it is still a box" {
+test "a listed sign with an accent on it is still a box" {
   expect read_back("8{each("×", "½", "Ø", "−", "\u{2033}")}\u{338}4") == ["8□4"]
 }
 
