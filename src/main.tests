@@ -6,68 +6,52 @@ import server/scenarios {
 }
 import ./picture
 
-const unsafe_plan: Str = embed "../test/plans/one-hub.json"
-const safe_plan = unsafe_plan.replace(`"shelf": 1`, `"shelf": 2`)
+// Beside NAME.json is the list that it prints: NAME.list.txt as it stands, or
+// NAME.rearranged-list.txt with --rearrange.
+const samples = embed "../test/plans/"
+
+fn sample(file: Str) -> Text {
+  (_, bytes) = samples.first_where(((name, _)) => name == file) else panic("there's no such sample")
+  bytes.utf8_lossy()
+}
+
+fn plan_named(name: Str) -> Text { sample("{name}.json") }
+fn list_of(name: Str) -> Text { sample("{name}.list.txt") }
+fn rearranged_list_of(name: Str) -> Text { sample("{name}.rearranged-list.txt") }
+
+const unsafe_plan = plan_named("one-hub")
+const safe_plan = plan_named("hub-in-band")
 
 fn with_tool(scene: fn()) {
   files: List<(Str, [u8])> = [("unsafe.json", unsafe_plan.bytes), ("safe.json", safe_plan.bytes)]
   scenarios.run(main, autostart: false, files: files, scene)
 }
 
-test "a flagged part is listed, and the exit code is 1" with scenarios {
-  listing = """
-    Cart A
-      Shelf 1 (300 mm, below the waist): 1 part, cart-1-shelf-1.ppm
-        FLAGGED pick 1: Hub, 6,000 g. Move to shelf 2.
-      Shelf 2 (1000 mm, waist to shoulder): 0 parts, cart-1-shelf-2.ppm
-    1 part over 5,000 g outside the waist-to-shoulder band.
-
-    """
+// Runs a plan that has a flagged part or a shelf over a limit.
+fn check_failing_list(name: Str) {
   with_tool(() => {
-    expect run_command("unsafe.json out") == CommandResult { exit_code: 1, stdout: listing }
+    expect run_command("- out", input: plan_named(name))
+      == CommandResult { exit_code: 1, stdout: list_of(name) }
+  })
+}
+
+test "a flagged part is listed, and the exit code is 1" with scenarios {
+  with_tool(() => {
+    expect run_command("unsafe.json out")
+      == CommandResult { exit_code: 1, stdout: list_of("one-hub") }
   })
 }
 
 test "a safe plan exits with 0, from a file or from standard input" with scenarios {
-  listing = """
-    Cart A
-      Shelf 1 (300 mm, below the waist): 0 parts, cart-1-shelf-1.ppm
-      Shelf 2 (1000 mm, waist to shoulder): 1 part, cart-1-shelf-2.ppm
-    No part over 5,000 g outside the waist-to-shoulder band.
-
-    """
   with_tool(() => {
-    expect run_command("safe.json out") == CommandResult { stdout: listing }
-    expect run_command("- out", input: safe_plan) == CommandResult { stdout: listing }
+    expect run_command("safe.json out") == CommandResult { stdout: list_of("hub-in-band") }
+    expect run_command("- out", input: safe_plan)
+      == CommandResult { stdout: list_of("hub-in-band") }
   })
 }
 
 test "the list has names as they're written, whatever the sheets draw" with scenarios {
-  input = """
-    \{"band": \{"waist_mm": 900, "shoulder_mm": 1400}, "carts": [
-      \{"name": "Axle kit – line 3", "shelves_mm": [300, 1400], "parts": [
-        \{"name": "Bolt M8×40", "grams": 40, "shelf": 1, "pick": 1},
-        \{"name": "Disc Ø320 ±0.1", "grams": 7200, "shelf": 1, "pick": 2},
-        \{"name": "Stoßdämpfer", "grams": 5001, "shelf": 1, "pick": 3},
-        \{"name": "Pipe 1½\u{2033}", "grams": 5000, "shelf": 1, "pick": 4},
-        \{"name": "Cable 2.5 mm²", "grams": 9000, "shelf": 2, "pick": 5},
-        \{"name": "Elbow 45°", "grams": 300, "shelf": 2, "pick": 6}]},
-      \{"name": "Spare", "shelves_mm": [1401], "parts": []}]}
-    """
-  listing = """
-    Cart Axle kit – line 3
-      Shelf 1 (300 mm, below the waist): 4 parts, cart-1-shelf-1.ppm
-        FLAGGED pick 2: Disc Ø320 ±0.1, 7,200 g. Move to shelf 2.
-        FLAGGED pick 3: Stoßdämpfer, 5,001 g. Move to shelf 2.
-      Shelf 2 (1400 mm, waist to shoulder): 2 parts, cart-1-shelf-2.ppm
-    Cart Spare
-      Shelf 1 (1401 mm, above the shoulder): 0 parts, cart-2-shelf-1.ppm
-    2 parts over 5,000 g outside the waist-to-shoulder band.
-
-    """
-  with_tool(() => {
-    expect run_command("- out", input: input) == CommandResult { exit_code: 1, stdout: listing }
-  })
+  check_failing_list("signs-in-names")
 }
 
 test "the list doesn't redraw an ordinal sign or a ligature, or shorten a name" with scenarios {
@@ -80,113 +64,33 @@ test "the list doesn't redraw an ordinal sign or a ligature, or shorten a name" 
 }
 
 test "a shelf over a limit is listed, and the exit code is 1 with nothing flagged" with scenarios {
-  input = """
-    \{"band": \{"waist_mm": 900, "shoulder_mm": 1400}, "carts": [
-      \{"name": "A", "shelves_mm": [300, 1000], "max_grams": [5000, 8000], "parts": [
-        \{"name": "Arm", "grams": 5000, "shelf": 1, "pick": 1},
-        \{"name": "Knuckle", "grams": 8001, "shelf": 2, "pick": 2}]},
-      \{"name": "B", "shelves_mm": [1000, 1700], "max_parts": [1, 0], "parts": [
-        \{"name": "Clip", "grams": 0, "shelf": 2, "pick": 1},
-        \{"name": "Hub", "grams": 90000, "shelf": 1, "pick": 2}]}]}
-    """
-  listing = """
-    Cart A
-      Shelf 1 (300 mm, below the waist): 1 part, cart-1-shelf-1.ppm
-      Shelf 2 (1000 mm, waist to shoulder): 1 part, cart-1-shelf-2.ppm
-        OVERLOADED: 8,001 g, limit 8,000 g.
-    Cart B
-      Shelf 1 (1000 mm, waist to shoulder): 1 part, cart-2-shelf-1.ppm
-      Shelf 2 (1700 mm, above the shoulder): 1 part, cart-2-shelf-2.ppm
-        OVERFULL: 1 part, limit 0.
-    No part over 5,000 g outside the waist-to-shoulder band.
-    2 shelves over a limit.
-
-    """
-  with_tool(() => {
-    expect run_command("- out", input: input) == CommandResult { exit_code: 1, stdout: listing }
-  })
+  check_failing_list("over-limits")
 }
 
 test "a flagged part is only sent to a shelf where it fits" with scenarios {
-  input = """
-    \{"band": \{"waist_mm": 900, "shoulder_mm": 1400}, "carts": [
-      \{"name": "A", "shelves_mm": [300, 1000, 1300],
-        "max_grams": [20000, 15000, 10000], "max_parts": [2, 2, 2], "parts": [
-        \{"name": "Disc", "grams": 7000, "shelf": 1, "pick": 2},
-        \{"name": "Strut", "grams": 8001, "shelf": 1, "pick": 3},
-        \{"name": "Hub", "grams": 6000, "shelf": 1, "pick": 1},
-        \{"name": "Knuckle", "grams": 8000, "shelf": 2, "pick": 4},
-        \{"name": "Pads", "grams": 4000, "shelf": 3, "pick": 5}]}]}
-    """
-  listing = """
-    Cart A
-      Shelf 1 (300 mm, below the waist): 3 parts, cart-1-shelf-1.ppm
-        OVERLOADED: 21,001 g, limit 20,000 g.
-        OVERFULL: 3 parts, limit 2.
-        FLAGGED pick 1: Hub, 6,000 g. Move to shelf 3.
-        FLAGGED pick 2: Disc, 7,000 g. Move to shelf 2.
-        FLAGGED pick 3: Strut, 8,001 g. No shelf within the band has room.
-      Shelf 2 (1000 mm, waist to shoulder): 1 part, cart-1-shelf-2.ppm
-      Shelf 3 (1300 mm, waist to shoulder): 1 part, cart-1-shelf-3.ppm
-    3 parts over 5,000 g outside the waist-to-shoulder band.
-    1 shelf over a limit.
-
-    """
-  with_tool(() => {
-    expect run_command("- out", input: input) == CommandResult { exit_code: 1, stdout: listing }
-  })
+  check_failing_list("little-room")
 }
-
-const two_hubs: Str = embed "../test/plans/two-hubs.json"
-const two_hubs_list: Str = embed "../test/plans/two-hubs.txt"
 
 test "two parts aren't sent to a shelf that has room for only one" with scenarios {
-  with_tool(() => {
-    expect run_command("- out", input: two_hubs)
-      == CommandResult { exit_code: 1, stdout: two_hubs_list }
-  })
+  check_failing_list("two-hubs")
 }
-
-const shared_room: Str = embed "../test/plans/shared-room.json"
-const shared_room_list: Str = embed "../test/plans/shared-room.txt"
-const equal_discs: Str = embed "../test/plans/equal-discs.json"
-const equal_discs_list: Str = embed "../test/plans/equal-discs.txt"
 
 test "room goes to the heaviest part that isn't fixed, and then in the plan's order"
     with scenarios {
   run_as_written()
-  (input, stdout) = each((shared_room, shared_room_list), (equal_discs, equal_discs_list))
-  with_tool(() => {
-    expect run_command("- out", input: input) == CommandResult { exit_code: 1, stdout }
-  })
+  check_failing_list(each("shared-room", "equal-discs"))
 }
-
-const fixed_over_limits: Str = embed "../test/plans/fixed-over-limits.json"
-const fixed_over_limits_list: Str = embed "../test/plans/fixed-over-limits.txt"
 
 test "fixed parts count toward their shelves' limits" with scenarios {
-  with_tool(() => {
-    expect run_command("- out", input: fixed_over_limits)
-      == CommandResult { exit_code: 1, stdout: fixed_over_limits_list }
-  })
+  check_failing_list("fixed-over-limits")
 }
 
-const edges: Str = embed "../test/plans/edges.json"
-const edges_list: Str = embed "../test/plans/edges.txt"
-const largest_weights: Str = embed "../test/plans/largest-weights.json"
-const largest_weights_list: Str = embed "../test/plans/largest-weights.txt"
-
 test "the list is right at the edges of the band and of 5000 g, with tied picks" with scenarios {
-  with_tool(() => {
-    expect run_command("- out", input: edges) == CommandResult { exit_code: 1, stdout: edges_list }
-  })
+  check_failing_list("edges")
 }
 
 test "the list gives the largest weights and their total exactly" with scenarios {
-  with_tool(() => {
-    expect run_command("- out", input: largest_weights)
-      == CommandResult { exit_code: 1, stdout: largest_weights_list }
-  })
+  check_failing_list("largest-weights")
 }
 
 test "a mistake anywhere in a plan refuses all of it, and is named" with scenarios {
@@ -436,34 +340,19 @@ test "a full disk exits with 3, and prints no list" with scenarios {
   })
 }
 
-// Each plan has the list that rearranging it prints beside it.
-const room_in_band: Str = embed "../test/plans/room-in-band.json"
-const room_in_band_list: Str = embed "../test/plans/room-in-band.txt"
-const giving_way: Str = embed "../test/plans/giving-way.json"
-const giving_way_list: Str = embed "../test/plans/giving-way.txt"
-const no_room: Str = embed "../test/plans/no-room.json"
-const no_room_list: Str = embed "../test/plans/no-room.txt"
-const fixed_sensor: Str = embed "../test/plans/fixed-sensor.json"
-const fixed_sensor_list: Str = embed "../test/plans/fixed-sensor.txt"
-const fixed_pump: Str = embed "../test/plans/fixed-pump.json"
-const fixed_pump_list: Str = embed "../test/plans/fixed-pump.txt"
-const fixed_next_shelf: Str = embed "../test/plans/fixed-next-shelf.json"
-const fixed_next_shelf_list: Str = embed "../test/plans/fixed-next-shelf.txt"
-const fixed_no_room: Str = embed "../test/plans/fixed-no-room.json"
-const fixed_no_room_list: Str = embed "../test/plans/fixed-no-room.txt"
-
 test "a rearranged plan is listed, and NEW gives the same list less the moves" with scenarios {
   run_as_written()
-  (input, stdout, exit_code): (Str, Str, u8) = each(
-    (room_in_band, room_in_band_list, 1),
-    (giving_way, giving_way_list, 0),
-    (no_room, no_room_list, 1),
-    (fixed_sensor, fixed_sensor_list, 0),
-    (fixed_pump, fixed_pump_list, 0),
-    (fixed_next_shelf, fixed_next_shelf_list, 0),
-    (fixed_no_room, fixed_no_room_list, 1),
+  (name, exit_code): (Str, u8) = each(
+    ("room-in-band", 1),
+    ("giving-way", 0),
+    ("no-room", 1),
+    ("fixed-sensor", 0),
+    ("fixed-pump", 0),
+    ("fixed-next-shelf", 0),
+    ("fixed-no-room", 1),
   )
 
+  (input, stdout) = (plan_named(name), rearranged_list_of(name))
   unmoved = stdout.split('\n').filter(line => not line.starts_with("  MOVED")).join("\n")
   with_tool(() => {
     write_file("new.json", "old")
@@ -475,11 +364,12 @@ test "a rearranged plan is listed, and NEW gives the same list less the moves" w
 
 test "fixed parts are still fixed when NEW is rearranged in its turn" with scenarios {
   run_as_written()
-  result = CommandResult { exit_code: 1, stdout: fixed_no_room_list }
+  input = plan_named("fixed-no-room")
+  result = CommandResult { exit_code: 1, stdout: rearranged_list_of("fixed-no-room") }
   with_tool(() => {
-    expect run_command("--rearrange new.json - out", input: fixed_no_room) == result
+    expect run_command("--rearrange new.json - out", input: input) == result
     expect run_command("--rearrange newer.json new.json out") == result
-    expect read_file("newer.json") == fixed_no_room
+    expect read_file("newer.json") == input
   })
 }
 
@@ -487,18 +377,10 @@ test "a heavy fixed part outside the band stays flagged, and nobody is told to m
     with scenarios {
   run_as_written()
   options = each("", "--rearrange new.json ")
-  input = unsafe_plan.replace(`"pick"`, `"fixed": true, "pick"`)
-  listing = """
-    Cart A
-      Shelf 1 (300 mm, below the waist): 1 part, cart-1-shelf-1.ppm
-        FLAGGED pick 1: Hub, 6,000 g. Fixed to this shelf.
-      Shelf 2 (1000 mm, waist to shoulder): 0 parts, cart-1-shelf-2.ppm
-    1 part over 5,000 g outside the waist-to-shoulder band.
-
-    """
+  input = plan_named("fixed-hub")
   with_tool(() => {
     expect run_command("{options}- out", input: input)
-      == CommandResult { exit_code: 1, stdout: listing }
+      == CommandResult { exit_code: 1, stdout: list_of("fixed-hub") }
     expect read_file("new.json") == if options == "" { none } else { input }
   })
 }
@@ -506,7 +388,7 @@ test "a heavy fixed part outside the band stays flagged, and nobody is told to m
 test "fixing parts changes nothing on another cart, even one that's just like it" with scenarios {
   run_as_written()
   (options, changed) = (each("", "--rearrange new.json "), each(0, 1))
-  Plan { band, carts } = plan.parse(fixed_sensor)
+  Plan { band, carts } = plan.parse(plan_named("fixed-sensor"))
   loose = Plan { band, carts: [carts[1], carts[1]] }
   var marked = copy loose
   marked.carts[changed].parts[each(0, 1)].fixed = true

@@ -1,0 +1,5 @@
+Cart A
+  Shelf 1 (300 mm, below the waist): 1 part, cart-1-shelf-1.ppm
+    FLAGGED pick 1: Hub, 6,000 g. Move to shelf 2.
+  Shelf 2 (1000 mm, waist to shoulder): 0 parts, cart-1-shelf-2.ppm
+1 part over 5,000 g outside the waist-to-shoulder band.
