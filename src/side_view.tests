@@ -118,6 +118,6 @@ test "any cart's numbers are whole and level with their shelves, and only crowde
   check_numbers(rises, own)
 }
 
-test "so are those of two shelves that are any small distance apart" {
+test "two close shelves' numbers are whole and level with them, however small the gap" {
   check_numbers([100, each(75..=125)], each(0..3))
 }
