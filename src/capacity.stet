@@ -1,7 +1,7 @@
 // How much is on each shelf, against its limits.
 import ./plan { Cart, Count, Grams, Part }
 
-// The rules in the ticket's words. They share nothing with the code that they check.
+// The rules in README.md's words. They share nothing with the code that they check.
 pub spec fn grams_on(cart: Cart, shelf: Int) -> Int {
   cart.parts.sum(part => if part.shelf == shelf { part.grams } else { 0 })
 }
