@@ -1,5 +1,5 @@
 #!/usr/bin/env python3
-"""Runs a large random plan through $PROGRAM, and checks the list and the pixels against SPEC.md."""
+"""Runs large random plans through $PROGRAM, and checks the list and the pixels against SPEC.md."""
 import json
 import math
 import os
@@ -16,10 +16,8 @@ FIRST_CELL, CELL_SIZE, COLUMNS = (267, 123), (224, 184), 4
 FOOT_LEFT, FOOT_BELOW_CELLS, LINE_HEIGHT = 248, 121, 24
 INK = (0x14, 0x18, 0x1F)
 
-rng = random.Random(1)
 
-
-def make_cart(name, size):
+def make_cart(rng, name, size):
     shelves = rng.sample(HEIGHTS, 4)
     parts = [
         {
@@ -35,6 +33,19 @@ def make_cart(name, size):
 
 def must_flag(cart, part):
     return part["grams"] > 5000 and not WAIST <= cart["shelves_mm"][part["shelf"] - 1] <= SHOULDER
+
+
+def parts_on(cart, shelf):
+    return [part for part in cart["parts"] if part["shelf"] == shelf]
+
+
+def run_program(carts, exit_code, options=()):
+    """Saves the carts' sheets in sheets/, and returns the list."""
+    plan = json.dumps({"band": {"waist_mm": WAIST, "shoulder_mm": SHOULDER}, "carts": carts})
+    command = [os.environ["PROGRAM"], *options, "-", "sheets"]
+    run = subprocess.run(command, input=plan, capture_output=True, text=True)
+    assert (run.returncode, run.stderr) == (exit_code, ""), run.stderr
+    return run.stdout
 
 
 def read_ppm(path):
@@ -78,6 +89,12 @@ def read_label(pixel, x, y):
     )
 
 
+def foot_top(parts):
+    """Where the foot starts on the sheet of a shelf with these parts."""
+    rows = max(math.ceil(len(parts) / COLUMNS), 2)
+    return FIRST_CELL[1] + rows * CELL_SIZE[1] + FOOT_BELOW_CELLS
+
+
 def check_foot(pixel, height, top, flagged):
     """The foot has a line of advice, then one for each flagged part, and then the sheet ends."""
     for row, part in enumerate(flagged, 1):
@@ -90,7 +107,7 @@ def check_sheets(number, cart, moved_from={}):
     colors = []
     for shelf in range(1, len(cart["shelves_mm"]) + 1):
         height, pixel = read_ppm(f"sheets/cart-{number}-shelf-{shelf}.ppm")
-        parts = sorted((p for p in cart["parts"] if p["shelf"] == shelf), key=lambda p: p["pick"])
+        parts = sorted(parts_on(cart, shelf), key=lambda part: part["pick"])
         for at, part in enumerate(parts):
             x = FIRST_CELL[0] + at % COLUMNS * CELL_SIZE[0]
             y = FIRST_CELL[1] + at // COLUMNS * CELL_SIZE[1]
@@ -106,9 +123,8 @@ def check_sheets(number, cart, moved_from={}):
             assert read_text(pixel, x + 12, y + 5, 2, len(tab)) == tab, part
             assert (pixel(x + 8, y + 8) == INK) == bool(old_shelf or part.get("fixed")), part
 
-        rows = max(math.ceil(len(parts) / COLUMNS), 2)
-        foot = FIRST_CELL[1] + rows * CELL_SIZE[1] + FOOT_BELOW_CELLS
-        check_foot(pixel, height, foot, [part for part in parts if must_flag(cart, part)])
+        flagged = [part for part in parts if must_flag(cart, part)]
+        check_foot(pixel, height, foot_top(parts), flagged)
 
     colors.sort()
     assert colors[0][1] == (0xFB, 0xF3, 0xC4) and colors[-1][1] == (0x16, 0x28, 0x6C)
@@ -117,29 +133,22 @@ def check_sheets(number, cart, moved_from={}):
         assert pick != next_pick or color == next_color
 
 
-carts = [make_cart(f"C{number}", 30) for number in range(10)] + [make_cart("Huge", 1500)]
-plan = {"band": {"waist_mm": WAIST, "shoulder_mm": SHOULDER}, "carts": carts}
-run = subprocess.run(
-    [os.environ["PROGRAM"], "-", "sheets"], input=json.dumps(plan), capture_output=True, text=True
-)
-assert (run.returncode, run.stderr) == (1, ""), run.stderr
-
-flagged = [part["name"] for cart in carts for part in cart["parts"] if must_flag(cart, part)]
-assert sorted(re.findall(r"FLAGGED pick \d+: (\S+),", run.stdout)) == sorted(flagged)
-assert run.stdout.splitlines()[-1].startswith(f"{len(flagged)} parts over")
-assert len(os.listdir("sheets")) == sum(len(cart["shelves_mm"]) for cart in carts)
-for number, cart in enumerate(carts, 1):
-    check_sheets(number, cart)
+def check_flags(carts):
+    """Just the right parts are listed, and every part is drawn on its own shelf's sheet."""
+    printed = run_program(carts, 1)
+    flagged = [part["name"] for cart in carts for part in cart["parts"] if must_flag(cart, part)]
+    assert sorted(re.findall(r"FLAGGED pick \d+: (\S+),", printed)) == sorted(flagged)
+    assert printed.splitlines()[-1].startswith(f"{len(flagged)} parts over")
+    assert len(os.listdir("sheets")) == sum(len(cart["shelves_mm"]) for cart in carts)
+    for number, cart in enumerate(carts, 1):
+        check_sheets(number, cart)
 
 
 def check_swaps(full):
     """Every flagged part of the cart has to swap places with a light one, unless it's fixed."""
     flagged = [part for part in full["parts"] if must_flag(full, part)]
     stuck = [part for part in flagged if part.get("fixed")]
-    given = {"band": plan["band"], "carts": [full]}
-    command = [os.environ["PROGRAM"], "--rearrange", "new.json", "-", "sheets"]
-    run = subprocess.run(command, input=json.dumps(given), capture_output=True, text=True)
-    assert (run.returncode, run.stderr) == (1 if stuck else 0, ""), run.stderr
+    printed = run_program([full], 1 if stuck else 0, ["--rearrange", "new.json"])
 
     with open("new.json") as file:
         (cart,) = json.load(file)["carts"]
@@ -150,30 +159,20 @@ def check_swaps(full):
     moves = [(old, new) for old, new in sorted(pairs, key=lambda pair: pair[0]["pick"]) if old != new]
     assert len(moves) == 2 * (len(flagged) - len(stuck))
     assert not any(old.get("fixed") for old, _ in moves)
-    assert re.findall(r"FLAGGED pick \d+: (\S+), \S+ g\. (.*)", run.stdout) == [
+    assert re.findall(r"FLAGGED pick \d+: (\S+), \S+ g\. (.*)", printed) == [
         (part["name"], "Fixed to this shelf.")
         for part in sorted(stuck, key=lambda part: (part["shelf"], part["pick"]))
     ]
-    assert re.findall(r"MOVED pick \d+: (\S+),.* from shelf (\d) to shelf (\d)", run.stdout) == [
+    assert re.findall(r"MOVED pick \d+: (\S+),.* from shelf (\d) to shelf (\d)", printed) == [
         (old["name"], str(old["shelf"]), str(new["shelf"])) for old, new in moves
     ]
     check_sheets(1, cart, {old["name"]: old["shelf"] for old, _ in moves})
 
 
-full = make_cart("Full", 1500) | {"shelves_mm": [300, 900, 1400, 1900]}
-full["max_parts"] = [sum(part["shelf"] == shelf for part in full["parts"]) for shelf in (1, 2, 3, 4)]
-check_swaps(full)
-check_swaps(full | {"parts": [part | {"fixed": rng.random() < 0.2} for part in full["parts"]]})
-
-
 def check_advice(cart):
     """Makes every move that the list advises, and reads the same advice from each sheet's foot."""
-    given = json.dumps({"band": plan["band"], "carts": [cart]})
-    command = [os.environ["PROGRAM"], "-", "sheets"]
-    run = subprocess.run(command, input=given, capture_output=True, text=True)
-    assert (run.returncode, run.stderr) == (1, ""), run.stderr
-
-    advice = dict(re.findall(r"FLAGGED pick \d+: (\S+), \S+ g\. (.*)", run.stdout))
+    printed = run_program([cart], 1)
+    advice = dict(re.findall(r"FLAGGED pick \d+: (\S+), \S+ g\. (.*)", printed))
     moves = {"Move to shelf 2.": 2, "Move to shelf 3.": 3}
     assert set(advice.values()) == {*moves, "No shelf within the band has room."}
     loads = Counter()
@@ -184,9 +183,7 @@ def check_advice(cart):
     at_foot = {}
     for shelf in (1, 4):
         height, pixel = read_ppm(f"sheets/cart-1-shelf-{shelf}.ppm")
-        rows = math.ceil(sum(part["shelf"] == shelf for part in cart["parts"]) / COLUMNS)
-        foot = FIRST_CELL[1] + rows * CELL_SIZE[1] + FOOT_BELOW_CELLS
-        for top in range(foot, height - LINE_HEIGHT, LINE_HEIGHT):
+        for top in range(foot_top(parts_on(cart, shelf)), height - LINE_HEIGHT, LINE_HEIGHT):
             line = read_text(pixel, FOOT_LEFT, top, 2, 70)
             if listed := re.match(r"- pick \d+: (\S+),", line):
                 at_foot[listed[1]] = heading
@@ -195,5 +192,22 @@ def check_advice(cart):
     assert at_foot == advice
 
 
-grams = [sum(p["grams"] for p in full["parts"] if p["shelf"] == shelf) for shelf in (1, 2, 3, 4)]
-check_advice(full | {"max_parts": [1500] * 4, "max_grams": [load + 1_000_000 for load in grams]})
+def main():
+    rng = random.Random(1)
+    small = [make_cart(rng, f"C{number}", 30) for number in range(10)]
+    check_flags(small + [make_cart(rng, "Huge", 1500)])
+
+    # Every shelf of this cart has as many parts as it may.
+    full = make_cart(rng, "Full", 1500) | {"shelves_mm": [300, 900, 1400, 1900]}
+    shelves = [parts_on(full, shelf) for shelf in (1, 2, 3, 4)]
+    full["max_parts"] = [len(parts) for parts in shelves]
+    check_swaps(full)
+    check_swaps(full | {"parts": [part | {"fixed": rng.random() < 0.2} for part in full["parts"]]})
+
+    # These limits leave room for only some of the flagged parts.
+    max_grams = [sum(part["grams"] for part in parts) + 1_000_000 for parts in shelves]
+    check_advice(full | {"max_parts": [1500] * 4, "max_grams": max_grams})
+
+
+if __name__ == "__main__":
+    main()
