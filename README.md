@@ -69,8 +69,8 @@ These things are proved, starting from the plan as it's decoded from JSON, for r
 
 Every run checks that nothing is drawn off the edge of a sheet, and that NEW reads back as the rearranged plan before it's saved.
 
-The rest is only tested:
-- The drawing, with its colors, outlines and words, is tested by reading the pixels back.
+These things are only tested:
+- The proofs cover what a sheet has to show, and stop at the drawing. Its colors, outlines and words are tested by reading the pixels back.
 - Which shelf a part is sent or moved to, which parts give way, and that rearranging moves a part whenever there's room are tested against slow models on thousands of random carts.
 - Reading the command line and the JSON, the error messages, and recognizing a file by another name are tested by examples.
 - What's left after a kill, a power cut or a failing disk, and that two runs take turns, are tested on a simulated machine.
